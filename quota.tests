@@ -1,0 +1,97 @@
+const start = Moment.epoch()
+const ann = Owners { user: 1000, group: 100 }
+const bo = Owners { user: 1001, group: 100 }
+
+fn blocks(count: Size) -> Usage { Usage { blocks: count } }
+fn on_blocks(limit: Limit) -> Limits { Limits { blocks: limit } }
+
+test "a charge goes to both the user and the group" {
+  var ledger = Ledger()
+  ledger.charge(ann, Usage { blocks: 5, files: 1 }, start)
+  ledger.charge(bo, Usage { blocks: 2, files: 1 }, start)
+  expect ledger.accounts().map(((owner, each)) => (owner, each.usage())) == [
+    (:user(1000), Usage { blocks: 5, files: 1 }),
+    (:user(1001), Usage { blocks: 2, files: 1 }),
+    (:group(100), Usage { blocks: 7, files: 2 }),
+  ]
+}
+
+test "a user and a group with the same number are different owners" {
+  var ledger = Ledger()
+  ledger.set_limits(:group(1000), on_blocks(Limit { hard: 0 }), start)
+  expect ledger.charge(ann, blocks(1), start) succeeds
+}
+
+test "when the group refuses, the user isn't charged and their clock doesn't start" {
+  var ledger = Ledger()
+  ledger.set_limits(:user(1000), on_blocks(Limit { soft: 1 }), start)
+  ledger.set_limits(:group(100), on_blocks(Limit { hard: 10 }), start)
+  ledger.charge(bo, blocks(8), start)
+  before = ledger.accounts()
+  expect ledger.charge(ann, blocks(3), start) fails Refused {
+    owner: :group(100),
+    resource: :blocks,
+    reason: :hard_limit,
+  }
+
+  expect ledger.accounts() == before
+}
+
+test "blocks and files have their own clocks" {
+  var ledger = Ledger(Grace { blocks: 1h, files: 2h })
+  ledger.set_limits(
+    :user(1000),
+    Limits { blocks: Limit { soft: 0 }, files: Limit { soft: 0 } },
+    start,
+  )
+  ledger.charge(ann, Usage { blocks: 1, files: 1 }, start)
+  expect ledger.check(ann, blocks(1), start + 1h) fails Refused {
+    resource: :blocks,
+    reason: :grace_expired,
+    ..,
+  }
+
+  expect ledger.check(ann, Usage { files: 1 }, start + 1h) succeeds
+  expect ledger.check(ann, Usage { files: 1 }, start + 2h) fails Refused {
+    resource: :files,
+    reason: :grace_expired,
+    ..,
+  }
+}
+
+test "a lower soft limit starts the clock, and new settings don't move a running one" {
+  var ledger = Ledger(Grace { blocks: 1h })
+  ledger.charge(ann, blocks(9), start)
+  ledger.set_limits(:user(1000), on_blocks(Limit { soft: 5 }), start + 1h)
+  ledger.set_grace(Grace { blocks: 9h })
+  ledger.set_limits(:user(1000), on_blocks(Limit { soft: 8 }), start + 90m)
+  expect ledger.account(:user(1000)).blocks.deadline == start + 2h
+  ledger.set_limits(:user(1000), on_blocks(Limit { soft: 9 }), start + 3h)
+  expect ledger.account(:user(1000)).blocks.deadline is none
+}
+
+test "an owner who's past every limit can still release, but only what they have" {
+  var ledger = Ledger()
+  ledger.charge(ann, blocks(9), start)
+  ledger.set_limits(:user(1000), on_blocks(Limit { soft: 0, hard: 0 }), start)
+  expect ledger.release(ann, blocks(4)) succeeds
+  expect ledger.release(ann, blocks(6)) fails NotCharged { owner: :user(1000) }
+  expect ledger.release(Owners { ..ann, group: 7 }, blocks(1)) fails NotCharged { owner: :group(7) }
+  expect ledger.account(:user(1000)).usage() == blocks(5)
+}
+
+test "a record is kept only while it has usage or limits" {
+  var ledger = Ledger()
+  ledger.set_limits(:group(100), on_blocks(Limit { hard: 10 }), start)
+  ledger.charge(ann, blocks(9), start)
+  ledger.release(ann, blocks(9))
+  expect ledger.accounts().map(((owner, _)) => owner) == [:group(100)]
+  ledger.set_limits(:group(100), Limits {}, start)
+  expect ledger.accounts().is_empty()
+}
+
+test "a failure says whose limit it was" {
+  expect "{Refused { owner: :group(7), resource: :files, reason: :hard_limit }}"
+    == "group 7 would pass the hard limit on files"
+  expect "{NotCharged { owner: :user(7) }}" == "user 7 was never charged that much"
+}
