@@ -91,6 +91,45 @@ pub fn Ledger.release(edit self, owners: Owners, amount: Usage) fails NotCharged
   @store(:group(owners.group), group)
 }
 
+// Moves a file's charge to new owners, all at once or not at all. It's growth for whoever gains the
+// file. A user or a group that stays the same isn't touched, so its limits don't matter.
+pub fn Ledger.transfer(edit self, from: Owners, to: Owners, amount: Usage, now: Moment)
+    fails Refused | NotCharged {
+  claim succeeds
+    == ((old self).allows_move(:user(from.user), :user(to.user), amount, now)
+      and (old self).allows_move(:group(from.group), :group(to.group), amount, now))
+
+  claim if fails { identical(self, old self) }
+
+  user_move = @plan_move(:user(from.user), :user(to.user), amount, now)
+  group_move = @plan_move(:group(from.group), :group(to.group), amount, now)
+  if user_move is some(move) { @store_move(move) }
+  if group_move is some(move) { @store_move(move) }
+}
+
+// Two owners, and their accounts as they'll be after a transfer.
+data Move { from: Owner, giver: Account, to: Owner, taker: Account }
+
+fn Ledger.plan_move(self, from: Owner, to: Owner, amount: Usage, now: Moment) -> Move? {
+  // The taker gains the whole amount, and the giver loses just as much.
+  claim if succeeds and result is some(move) {
+    move.from == from
+      and @account(from).usage().is_sum_of(move.giver.usage(), amount)
+      and move.to == to
+      and move.taker.usage().is_sum_of(@account(to).usage(), amount)
+  }
+
+  claim if succeeds { (result is none) == (from == to) }
+
+  if from == to { return none }
+  Move { from, giver: @released(from, amount), to, taker: @charged(to, amount, now) }
+}
+
+fn Ledger.store_move(edit self, move: Move) {
+  @store(move.from, move.giver)
+  @store(move.to, move.taker)
+}
+
 // Each change works out all of its new accounts before it stores any, so a failure changes nothing.
 
 fn Ledger.charged(self, owner: Owner, amount: Usage, now: Moment) -> Account fails Refused {
@@ -116,4 +155,8 @@ fn store_in(edit accounts: Tree<Account>, id: u32, updated: Account) {
 pub spec fn Ledger.allows(self, owners: Owners, amount: Usage, now: Moment) -> Bool {
   @account(:user(owners.user)).allows(amount, @grace, now)
     and @account(:group(owners.group)).allows(amount, @grace, now)
+}
+
+pub spec fn Ledger.allows_move(self, from: Owner, to: Owner, amount: Usage, now: Moment) -> Bool {
+  from == to or (@account(from).covers(amount) and @account(to).allows(amount, @grace, now))
 }

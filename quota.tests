@@ -95,3 +95,36 @@ test "a failure says whose limit it was" {
     == "group 7 would pass the hard limit on files"
   expect "{NotCharged { owner: :user(7) }}" == "user 7 was never charged that much"
 }
+
+const cy = Owners { user: 1002, group: 200 }
+const one_file = Usage { blocks: 6, files: 1 }
+
+test "a transfer moves the whole charge, and stops the giver's clock" {
+  var ledger = Ledger()
+  ledger.set_limits(:user(1000), on_blocks(Limit { soft: 5 }), start)
+  ledger.charge(ann, one_file, start)
+  ledger.transfer(ann, cy, one_file, start)
+  expect ledger.accounts().map(((owner, each)) => (owner, each.usage()))
+    == [(:user(1000), Usage {}), (:user(1002), one_file), (:group(200), one_file)]
+
+  expect ledger.account(:user(1000)).blocks.deadline is none
+}
+
+test "a transfer that any one limit refuses moves nothing" {
+  owner = each(Owner.user(1002), :group(200))
+  limits = each(on_blocks(Limit { hard: 5 }), Limits { files: Limit { hard: 0 } })
+  var ledger = Ledger()
+  ledger.charge(ann, one_file, start)
+  ledger.set_limits(owner, limits, start)
+  before = ledger.accounts()
+  expect ledger.transfer(ann, cy, one_file, start) fails Refused { reason: :hard_limit, .. }
+  expect ledger.accounts() == before
+}
+
+test "a file can change hands inside a group that's full" {
+  var ledger = Ledger()
+  ledger.charge(ann, one_file, start)
+  ledger.set_limits(:group(100), on_blocks(Limit { hard: 1 }), start)
+  expect ledger.transfer(ann, bo, one_file, start) succeeds
+  expect ledger.account(:group(100)).usage() == one_file
+}

@@ -62,9 +62,7 @@ pub fn Account.charged(self, owner: Owner, amount: Usage, grace: Grace, now: Mom
     fails Refused {
   claim succeeds == @allows(amount, grace, now)
   claim if succeeds {
-    result.blocks.used == @blocks.used + amount.blocks
-      and result.files.used == @files.used + amount.files
-      and result.limits() == @limits()
+    result.usage().is_sum_of(@usage(), amount) and result.limits() == @limits()
   }
 
   if @blocks.refusal(amount.blocks, grace.blocks, now) is some(reason) {
@@ -85,9 +83,7 @@ pub fn Account.charged(self, owner: Owner, amount: Usage, grace: Grace, now: Mom
 pub fn Account.released(self, owner: Owner, amount: Usage) -> Account fails NotCharged {
   claim succeeds == @covers(amount)
   claim if succeeds {
-    result.blocks.used == @blocks.used - amount.blocks
-      and result.files.used == @files.used - amount.files
-      and result.limits() == @limits()
+    @usage().is_sum_of(result.usage(), amount) and result.limits() == @limits()
   }
 
   if amount.blocks > @blocks.used or amount.files > @files.used { fail NotCharged { owner } }
@@ -115,4 +111,8 @@ pub spec fn Account.allows(self, amount: Usage, grace: Grace, now: Moment) -> Bo
 
 pub spec fn Account.covers(self, amount: Usage) -> Bool {
   amount.blocks <= @blocks.used and amount.files <= @files.used
+}
+
+pub spec fn Usage.is_sum_of(self, a: Usage, b: Usage) -> Bool {
+  @blocks == a.blocks + b.blocks and @files == a.files + b.files
 }
