@@ -71,6 +71,16 @@ pub fn Ledger.charge(edit self, owners: Owners, amount: Usage, now: Moment) fail
   claim succeeds == (old self).allows(owners, amount, now)
   claim if fails { identical(self, old self) }
 
+  spec ledger = old self
+  claim before Ledger.store(_, owner, updated) {
+    owners.has(owner) and updated.usage().is_sum_of(ledger.account(owner).usage(), amount)
+  }
+
+  claim if succeeds {
+    Ledger.store(owner: :user(owners.user)) called
+      and Ledger.store(owner: :group(owners.group)) called
+  }
+
   user = @charged(:user(owners.user), amount, now)
   group = @charged(:group(owners.group), amount, now)
   @store(:user(owners.user), user)
@@ -84,6 +94,16 @@ pub fn Ledger.release(edit self, owners: Owners, amount: Usage) fails NotCharged
       and (old self).account(:group(owners.group)).covers(amount))
 
   claim if fails { identical(self, old self) }
+
+  spec ledger = old self
+  claim before Ledger.store(_, owner, updated) {
+    owners.has(owner) and ledger.account(owner).usage().is_sum_of(updated.usage(), amount)
+  }
+
+  claim if succeeds {
+    Ledger.store(owner: :user(owners.user)) called
+      and Ledger.store(owner: :group(owners.group)) called
+  }
 
   user = @released(:user(owners.user), amount)
   group = @released(:group(owners.group), amount)
@@ -101,6 +121,25 @@ pub fn Ledger.transfer(edit self, from: Owners, to: Owners, amount: Usage, now: 
 
   claim if fails { identical(self, old self) }
 
+  // Only an owner who changes is written, with the whole amount more or less. None is left out.
+  spec ledger = old self
+  claim before Ledger.store(_, owner, updated) {
+    from.has(owner) != to.has(owner)
+      and if to.has(owner) {
+        updated.usage().is_sum_of(ledger.account(owner).usage(), amount)
+      } else {
+        ledger.account(owner).usage().is_sum_of(updated.usage(), amount)
+      }
+  }
+
+  claim if succeeds and from.user != to.user {
+    Ledger.store(owner: :user(from.user)) called and Ledger.store(owner: :user(to.user)) called
+  }
+
+  claim if succeeds and from.group != to.group {
+    Ledger.store(owner: :group(from.group)) called and Ledger.store(owner: :group(to.group)) called
+  }
+
   user_move = @plan_move(:user(from.user), :user(to.user), amount, now)
   group_move = @plan_move(:group(from.group), :group(to.group), amount, now)
   if user_move is some(move) { @store_move(move) }
@@ -111,16 +150,6 @@ pub fn Ledger.transfer(edit self, from: Owners, to: Owners, amount: Usage, now: 
 data Move { from: Owner, giver: Account, to: Owner, taker: Account }
 
 fn Ledger.plan_move(self, from: Owner, to: Owner, amount: Usage, now: Moment) -> Move? {
-  // The taker gains the whole amount, and the giver loses just as much.
-  claim if succeeds and result is some(move) {
-    move.from == from
-      and @account(from).usage().is_sum_of(move.giver.usage(), amount)
-      and move.to == to
-      and move.taker.usage().is_sum_of(@account(to).usage(), amount)
-  }
-
-  claim if succeeds { (result is none) == (from == to) }
-
   if from == to { return none }
   Move { from, giver: @released(from, amount), to, taker: @charged(to, amount, now) }
 }

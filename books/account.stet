@@ -116,3 +116,7 @@ pub spec fn Account.covers(self, amount: Usage) -> Bool {
 pub spec fn Usage.is_sum_of(self, a: Usage, b: Usage) -> Bool {
   @blocks == a.blocks + b.blocks and @files == a.files + b.files
 }
+
+pub spec fn Owners.has(self, owner: Owner) -> Bool {
+  owner == :user(@user) or owner == :group(@group)
+}
