@@ -9,6 +9,7 @@ pub module
 import cost
 import ./books/account
 import ./books/meter
+import ./books/tally
 import ./books/tree { Tree }
 
 pub type GracePeriod = meter.GracePeriod
@@ -25,6 +26,8 @@ pub type Account = account.Account
 pub type Reason = meter.Reason
 pub type Refused = account.Refused
 pub type NotCharged = account.NotCharged
+pub type Tally = tally.Tally
+pub type Overflow = tally.Overflow
 
 pub type Ledger { users: Tree<Account>, groups: Tree<Account>, pub readonly grace: Grace }
 
@@ -157,6 +160,40 @@ fn Ledger.plan_move(self, from: Owner, to: Owner, amount: Usage, now: Moment) ->
 fn Ledger.store_move(edit self, move: Move) {
   @store(move.from, move.giver)
   @store(move.to, move.taker)
+}
+
+// An owner whose account disagrees with a fresh count.
+pub data Mismatch { owner: Owner, recorded: Usage, counted: Usage }
+
+// Compares the books with a count of every file. The result is empty if they agree.
+pub fn Ledger.audit(self, count: Tally) -> List<Mismatch> {
+  var mismatches = List<Mismatch>()
+  for (owner, current) in @accounts() {
+    counted = count.usage(owner)
+    if current.usage() != counted {
+      mismatches.push(Mismatch { owner, recorded: current.usage(), counted })
+    }
+  }
+
+  for owner, counted in count.totals {
+    if @account(owner).is_blank() and counted != Usage {} {
+      mismatches.push(Mismatch { owner, recorded: Usage {}, counted })
+    }
+  }
+
+  mismatches
+}
+
+// Makes the books agree with a count of every file, whatever the limits, and returns what was
+// wrong. An owner who turns out to be over a soft limit gets their grace from now.
+pub fn Ledger.repair(edit self, count: Tally, now: Moment) -> List<Mismatch> {
+  mismatches = @audit(count)
+  for mismatch in mismatches {
+    current = @account(mismatch.owner)
+    @store(mismatch.owner, current.updated(mismatch.counted, current.limits(), @grace, now))
+  }
+
+  mismatches
 }
 
 // Each change works out all of its new accounts before it stores any, so a failure changes nothing.

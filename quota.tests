@@ -128,3 +128,39 @@ test "a file can change hands inside a group that's full" {
   expect ledger.transfer(ann, bo, one_file, start) succeeds
   expect ledger.account(:group(100)).usage() == one_file
 }
+
+test "an audit finds wrong, surplus and missing records, and a repair mends them" {
+  var ledger = Ledger(Grace { blocks: 1h }), count = Tally()
+  ledger.set_limits(:group(100), on_blocks(Limit { soft: 7, hard: 8 }), start)
+  ledger.charge(ann, one_file, start)
+  count.add(bo, one_file)
+  count.add(bo, one_file)
+  count.add(cy, Usage {})
+  two_files = Usage { blocks: 12, files: 2 }
+  wrong: List<Mismatch> = [
+    Mismatch { owner: :user(1000), recorded: one_file, counted: Usage {} },
+    Mismatch { owner: :group(100), recorded: one_file, counted: two_files },
+    Mismatch { owner: :user(1001), recorded: Usage {}, counted: two_files },
+  ]
+
+  expect ledger.audit(count) == wrong
+  expect ledger.repair(count, start + 1h) == wrong
+  expect ledger.audit(count).is_empty()
+  expect ledger.accounts().map(((owner, _)) => owner) == [:user(1001), :group(100)]
+  expect ledger.account(:group(100)).limits() == on_blocks(Limit { soft: 7, hard: 8 })
+  expect ledger.account(:group(100)).blocks.deadline == start + 2h
+}
+
+test "neither the books nor a count can overflow" {
+  var ledger = Ledger(), count = Tally()
+  ledger.charge(ann, blocks(meter.max_count), start)
+  count.add(ann, blocks(meter.max_count))
+  expect ledger.charge(bo, blocks(1), start) fails Refused {
+    owner: :group(100),
+    reason: :overflow,
+    ..,
+  }
+
+  expect count.add(bo, blocks(1)) fails Overflow {}
+  expect ledger.audit(count).is_empty()
+}
