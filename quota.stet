@@ -8,6 +8,7 @@ pub module
 
 import cost
 import ./books/account
+import ./books/image
 import ./books/meter
 import ./books/tally
 import ./books/tree { Tree }
@@ -28,6 +29,7 @@ pub type Refused = account.Refused
 pub type NotCharged = account.NotCharged
 pub type Tally = tally.Tally
 pub type Overflow = tally.Overflow
+pub type Damaged = image.Damaged
 
 pub type Ledger { users: Tree<Account>, groups: Tree<Account>, pub readonly grace: Grace }
 
@@ -194,6 +196,22 @@ pub fn Ledger.repair(edit self, count: Tally, now: Moment) -> List<Mismatch> {
   }
 
   mismatches
+}
+
+// Returns the books in their on-disk form. Equal books give equal bytes, however they came about.
+pub fn Ledger.save(self) -> List<u8> { image.write(@grace, @users.sorted(), @groups.sorted()) }
+
+// Reads what `save` returned. It accepts nothing else.
+pub fn Ledger.load(bytes: [u8]) -> Ledger fails Damaged {
+  claim if succeeds { result.save() == bytes }
+
+  saved = image.Image.open(bytes)
+  var ledger = Ledger(saved.grace)
+  image.each_record(saved, (owner, stored) => ledger.store(owner, stored))
+
+  // This one comparison finds any record that's repeated or misplaced, and any link that's wrong.
+  if ledger.save() != bytes { fail Damaged.malformed }
+  ledger
 }
 
 // Each change works out all of its new accounts before it stores any, so a failure changes nothing.

@@ -28,6 +28,15 @@ pub Meter is Equal
 // Returns the meter of an owner who uses nothing and has no limits.
 pub fn Meter.new() -> Meter { Meter {} }
 
+// Rebuilds a saved meter. Returns none if its deadline doesn't go with its usage.
+pub fn Meter.restore(used: Size, limit: Limit, deadline: Moment?) -> Meter? {
+  if (deadline is not none) == is_over(used, limit.soft) {
+    Meter { used, limit, deadline }
+  } else {
+    none
+  }
+}
+
 // Returns the reason why `amount` more can't be used, or none if it can.
 pub fn Meter.refusal(self, amount: Size, grace: GracePeriod, now: Moment) -> Reason? {
   spec total = @used + amount

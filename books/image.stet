@@ -1,0 +1,91 @@
+// The books on disk. nodes.stet describes the trees' nodes.
+//
+//   4 bytes   "QTR1"
+//   16 bytes  the grace periods for blocks and for files, in microseconds
+//   16 bytes  the offsets of the roots of the users' tree and the groups', or 0 if a tree is empty
+//   any size  the users' nodes, and then the groups'
+//   4 bytes   the CRC-32 of all that comes before
+import crc
+import ./account { Account, Grace, Owner }
+import ./meter { GracePeriod }
+import ./nodes { Record }
+
+const magic = "QTR1"
+const block_grace_at = 4
+const file_grace_at = 12
+const user_root_at = 20
+const group_root_at = 28
+const header_size = 36
+const checksum_size = 4
+const no_root = 0
+
+// With :malformed, the checksum is right but the contents are impossible.
+pub type Damaged = not_a_ledger | bad_checksum | malformed
+
+pub Damaged is Shown {
+  fn text(self) -> Text {
+    match self {
+      :not_a_ledger => "this isn't a quota file"
+      :bad_checksum => "the quota file is damaged or incomplete"
+      :malformed => "the quota file's tree is malformed"
+    }
+  }
+}
+
+// Each list of records has to be in order of id.
+pub fn write(grace: Grace, users: [Record], groups: [Record]) -> List<u8> {
+  var out = List.filled(header_size, u8(0))
+  out[..magic.size].copy_from(magic)
+  out.store_le64(block_grace_at, u64(grace.blocks.micros()))
+  out.store_le64(file_grace_at, u64(grace.files.micros()))
+  write_tree(users, user_root_at, edit out)
+  write_tree(groups, group_root_at, edit out)
+  out.put_le32(crc.crc32(0, out))
+  out
+}
+
+fn write_tree(records: [Record], root_at: Size, edit out: List<u8>) {
+  root = if records.is_empty() { no_root } else { nodes.write_tree(records, edit out) }
+  out.store_le64(root_at, u64(root))
+}
+
+// Saved books whose checksum has been verified. It borrows their bytes.
+pub type Image { body: [u8], pub readonly grace: Grace, user_root: Size, group_root: Size }
+
+pub fn Image.open(bytes: [u8]) -> Image fails Damaged {
+  claim never panics
+
+  if not bytes.starts_with(magic) { fail :not_a_ledger }
+  if bytes.size < header_size + checksum_size { fail :bad_checksum }
+  body = bytes[..bytes.size - checksum_size]
+  if crc.crc32(0, body) != bytes.load_le32(body.size) { fail :bad_checksum }
+  read_header(body) else fail :malformed
+}
+
+fn read_header(body: [u8]) -> Image? {
+  Image {
+    body,
+    grace: Grace {
+      blocks: try read_period(body, block_grace_at),
+      files: try read_period(body, file_grace_at),
+    },
+    user_root: try Size.of(try body.le64(user_root_at)),
+    group_root: try Size.of(try body.le64(group_root_at)),
+  }
+}
+
+fn read_period(body: [u8], at: Size) -> GracePeriod? {
+  GracePeriod.of(try Duration.checked_from_micros(try body.le_i64(at)))
+}
+
+// Visits the records in the order they were written, without following any links.
+pub fn each_record(image: Image, visit: fn(Owner, Account)) fails Damaged {
+  var at = header_size
+  while at < image.body.size {
+    is_user = at <= image.user_root
+    node = nodes.read_node(image.body, edit at) else fail :malformed
+    if node is :record(record) {
+      visit(if is_user { :user(record.id) } else { :group(record.id) }, record.value)
+    }
+  }
+}

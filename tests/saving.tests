@@ -1,0 +1,123 @@
+import crc
+import quota { Grace, Ledger, Limit, Limits, Owners, Usage }
+
+const start = Moment.epoch()
+
+// It has both trees, branches at two levels, and every kind of field.
+fn sample() -> Ledger {
+  var ledger = Ledger(Grace { blocks: 1h, files: 2h })
+  limits = Limits { blocks: Limit { soft: 5, hard: 900 }, files: Limit { soft: 0, hard: 9 } }
+  ledger.set_limits(:user(1000), limits, start)
+  for user in [u32(0), 1000, 1001, 0xffff_ffff] {
+    ledger.charge(
+      Owners { user, group: user % 2 },
+      Usage { blocks: 300, files: 1 },
+      start,
+    ) catch _ {
+      panic("the sample is within its limits")
+    }
+  }
+
+  ledger
+}
+
+fn sealed(body: [u8]) -> List<u8> { concat([body, crc.crc32(0, body).le_bytes()]) }
+
+test "the format, worked by hand" {
+  var ledger = Ledger(Grace { blocks: 3us, files: 4us })
+  ledger.set_limits(
+    :user(0x15),
+    Limits { blocks: Limit { soft: 2 }, files: Limit { hard: 7 } },
+    start,
+  )
+  ledger.charge(Owners { user: 0x15, group: 9 }, Usage { blocks: 130, files: 1 }, start)
+  ledger.charge(Owners { user: 0xa0, group: 9 }, Usage { files: 1 }, start)
+
+  var body = copy "QTR1".bytes
+  for number in [u64(3), 4, 54, 59] { body.put_le64(number) }
+  body.extend([0b010_101, 0x15, 0, 0, 0, 0x82, 1, 2, 6, 1, 7])  // User 0x15 is at 36.
+  body.extend([0, 0xa0, 0, 0, 0, 0, 1])  // User 0xa0 is at 47.
+  body.extend([0x81, 0b10, 0b100, 18, 7])  // Their branch, on digits 1 and 0xa, is at 54.
+  body.extend([0, 9, 0, 0, 0, 0x82, 1, 2])  // Group 9 is at 59.
+  expect ledger.save() == sealed(body)
+}
+
+test "any books read back as they were" (
+  grace: Grace,
+  entries: List<(Owners, Usage, Limits, Moment)>,
+) {
+  var ledger = Ledger(grace)
+  for (owners, usage, limits, now) in entries {
+    ledger.charge(owners, usage, now) catch _ {}  // A refusal only makes for other books.
+    ledger.set_limits(:user(owners.user), limits, now)
+  }
+
+  loaded = Ledger.load(ledger.save())
+  expect loaded.accounts() == ledger.accounts() and loaded.grace == grace
+}
+
+test "a thousand users with limits take under 24 bytes each" {
+  var ledger = Ledger()
+  limits = Limits {
+    blocks: Limit { soft: 1_000_000, hard: 2_000_000 },
+    files: Limit { soft: 10_000, hard: 20_000 },
+  }
+
+  for user in 1000..2000 {
+    ledger.set_limits(:user(u32(user)), limits, start)
+    ledger.charge(
+      Owners { user: u32(user), group: 1 },
+      Usage { blocks: 500_000, files: 5000 },
+      start,
+    )
+  }
+
+  expect ledger.save().size < 24 * 1000
+}
+
+test "a file that's cut short, or has any one bit flipped, is refused" {
+  saved = sample().save()
+  expect Ledger.load(saved) succeeds
+  for size in 0..4 { expect Ledger.load(saved[..size]) fails :not_a_ledger }
+  for size in 4..saved.size { expect Ledger.load(saved[..size]) fails :bad_checksum }
+  for bit in 32..8 * saved.size {
+    var damaged = copy saved
+    damaged[bit / 8] ^= u8(1) << (bit % 8)
+    expect Ledger.load(damaged) fails :bad_checksum
+  }
+}
+
+test "a right checksum doesn't excuse a tree that's wrong" {
+  // These are users 1 and 2 with one file each, and their branch.
+  (at, byte) = each(
+    (0, u8(0)),    // This changes nothing.
+    (1, 2),        // A record is repeated.
+    (1, 3),        // A record is under the wrong digit.
+    (6, 0),        // A record is blank.
+    (0, 0x40),     // A flag is unknown.
+    (14, 0x81),    // The branch is on the wrong position.
+    (15, 0b1110),  // The branch is cut short.
+    (17, 0),       // The branch is its own child.
+  )
+
+  var nodes: List<u8> = [0, 1, 0, 0, 0, 0, 1, 0, 2, 0, 0, 0, 0, 1, 0x80, 0b110, 0, 14, 7]
+  is_sound = nodes[at] == byte
+  nodes[at] = byte
+  bytes = with_user_tree(nodes, 14)
+  if is_sound {
+    expect Ledger.load(bytes) succeeds
+  } else {
+    expect Ledger.load(bytes) fails :malformed
+  }
+}
+
+test "an owner who's over a soft limit with no deadline is refused" {
+  expect Ledger.load(with_user_tree([0b001, 1, 0, 0, 0, 5, 5, 0], 0)) succeeds
+  expect Ledger.load(with_user_tree([0b001, 1, 0, 0, 0, 6, 5, 0], 0)) fails :malformed
+}
+
+fn with_user_tree(nodes: [u8], root: u64) -> List<u8> {
+  var body = copy "QTR1".bytes
+  for number in [0, 0, 36 + root, 0] { body.put_le64(number) }
+  sealed(concat([body, nodes]))
+}
