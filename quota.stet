@@ -29,6 +29,7 @@ pub type Refused = account.Refused
 pub type NotCharged = account.NotCharged
 pub type Tally = tally.Tally
 pub type Overflow = tally.Overflow
+pub type Image = image.Image
 pub type Damaged = image.Damaged
 
 pub type Ledger { users: Tree<Account>, groups: Tree<Account>, pub readonly grace: Grace }
@@ -205,7 +206,7 @@ pub fn Ledger.save(self) -> List<u8> { image.write(@grace, @users.sorted(), @gro
 pub fn Ledger.load(bytes: [u8]) -> Ledger fails Damaged {
   claim if succeeds { result.save() == bytes }
 
-  saved = image.Image.open(bytes)
+  saved = Image.open(bytes)
   var ledger = Ledger(saved.grace)
   image.each_record(saved, (owner, stored) => ledger.store(owner, stored))
 

@@ -5,8 +5,10 @@
 //   16 bytes  the offsets of the roots of the users' tree and the groups', or 0 if a tree is empty
 //   any size  the users' nodes, and then the groups'
 //   4 bytes   the CRC-32 of all that comes before
+import cost
 import crc
 import ./account { Account, Grace, Owner }
+import ./digits { digit_count }
 import ./meter { GracePeriod }
 import ./nodes { Record }
 
@@ -76,6 +78,36 @@ fn read_header(body: [u8]) -> Image? {
 
 fn read_period(body: [u8], at: Size) -> GracePeriod? {
   GracePeriod.of(try Duration.checked_from_micros(try body.le_i64(at)))
+}
+
+// Finds one account without loading the rest, by reading at most nine nodes. Unlike `Ledger.load`,
+// it doesn't check the tree as a whole, so load a file that may have been forged.
+pub fn Image.account(self, owner: Owner) -> Account fails Damaged {
+  claim never panics
+  claim never allocates
+  claim cost.steps() <= 1000
+
+  (root, id) = match owner {
+    :user(user) => (@user_root, user)
+    :group(group) => (@group_root, group)
+  }
+
+  if root == no_root { return Account {} }
+  var start: Size = root
+  for _ in 0..=digit_count {
+    var at: Int = start
+    node = nodes.read_node(@body, edit at) else fail :malformed
+    match node {
+      :record(record) => return if record.id == id { record.value } else { Account {} }
+      :branch(branch) => {
+        distance = branch.distance_to(id) else return Account {}
+        if distance > start - header_size { fail :malformed }
+        start -= Int(distance)
+      }
+    }
+  }
+
+  fail :malformed
 }
 
 // Visits the records in the order they were written, without following any links.

@@ -29,6 +29,8 @@ pub type Record = Leaf<Account>
 
 // `distances` has `width` bytes for each bit that's set in `digits`.
 pub type Branch { position: Position, digits: u16, width: Width, distances: [u8] }
+  where distances.size == width * digits.count_ones()
+
 type Width = Int where 1 <= it <= 8
 
 pub type Node = record(Record) | branch(Branch)
@@ -45,6 +47,8 @@ pub fn write_tree(records: [Record], edit out: List<u8>) -> Size {
   while done < records.size {
     digit = digit_at(records[done].id, position)
     size = records[done..].partition_point(record => digit_at(record.id, position) == digit)
+
+    // allow(deep-input): each level branches on a lower digit, and an id has eight.
     children[child_count] = write_tree(records[done..done + size], edit out)
     child_count += 1
     digits |= u16(1) << digit
@@ -122,3 +126,15 @@ fn read_meter(bytes: [u8], flags: u8, edit at: Int) -> Meter? {
 }
 
 fn read_count(bytes: [u8], edit at: Int) -> Size? { Size.of(try leb128.read(bytes, edit at)) }
+
+// Returns how far before the branch the child for an id starts, or none if there's no such child.
+pub fn Branch.distance_to(self, id: u32) -> u64? {
+  claim never panics
+
+  bit = u16(1) << digit_at(id, @position)
+  if @digits & bit == 0 { return none }
+
+  earlier_children = (@digits & (bit - 1)).count_ones()
+  prove earlier_children < @digits.count_ones() by bits
+  @distances[earlier_children * @width..][..@width].load_le64_padded()
+}

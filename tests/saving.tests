@@ -1,5 +1,6 @@
 import crc
-import quota { Grace, Ledger, Limit, Limits, Owners, Usage }
+import quota { Account, Grace, Image, Ledger, Limit, Limits, Owner, Owners, Usage }
+import random
 
 const start = Moment.epoch()
 
@@ -54,6 +55,7 @@ test "any books read back as they were" (
 
   loaded = Ledger.load(ledger.save())
   expect loaded.accounts() == ledger.accounts() and loaded.grace == grace
+  expect_same_in_place(ledger)
 }
 
 test "a thousand users with limits take under 24 bytes each" {
@@ -120,4 +122,52 @@ fn with_user_tree(nodes: [u8], root: u64) -> List<u8> {
   var body = copy "QTR1".bytes
   for number in [0, 0, 36 + root, 0] { body.put_le64(number) }
   sealed(concat([body, nodes]))
+}
+
+// Looks up each owner on disk, and also the ids that differ from theirs in one digit.
+fn expect_same_in_place(ledger: Ledger) {
+  saved = ledger.save()
+  image = Image.open(saved)
+  expect image.account(:user(0)) == ledger.account(:user(0))
+  for (known, _) in ledger.accounts() {
+    id = match known {
+      :user(number) | :group(number) => number
+    }
+
+    for flip in [u32(0), 1, 0x100, 0x8000_0000] {
+      for owner in [Owner.user(id ^ flip), :group(id ^ flip)] {
+        expect image.account(owner) == ledger.account(owner)
+      }
+    }
+  }
+}
+
+test "accounts are found in place in a tree of full depth, with links of three bytes" {
+  var ledger = Ledger(), rng = random.new(1)
+  deepest = List.filled_by(8, position => u32(1) << (4 * position)) + [u32(0)]
+  for id in deepest + List.filled_by(8000, _ => u32(rng.below(1 << 32))) {
+    ledger.charge(Owners { user: id, group: 0 }, Usage { blocks: id, files: 1 }, start)
+  }
+
+  expect ledger.save().size > 80_000
+  expect_same_in_place(ledger)
+}
+
+test "a lookup doesn't follow a link around in a circle, or out of the tree" {
+  distance = each(u8(0), 8, 255)
+  bytes = with_user_tree([0, 1, 0, 0, 0, 0, 1, 0x80, 0b110, 0, 7, distance], 7)
+  image = Image.open(bytes)
+  expect image.account(:user(1)).files.used == 1 and image.account(:user(3)) == Account {}
+  expect image.account(:user(2)) fails :malformed
+}
+
+test "whatever byte is forged, a file that loads is also read the same way in place" (byte: u8) {
+  saved = sample().save()
+  for at in 0..saved.size - 4 {
+    var body = copy saved[..saved.size - 4]
+    body[at] = byte
+    loaded = Ledger.load(sealed(body)) catch _ { continue }
+    expect loaded.save() == sealed(body)
+    expect_same_in_place(loaded)
+  }
 }
