@@ -1,0 +1,169 @@
+// A small simulated file system that charges every block and file to a user and a group.
+//
+// Files have ids and no names, and may have holes. A call that fails changes nothing.
+
+pub module
+
+import idmap { Id, IdMap }
+import ./quota { Grace, Ledger, Limits, Owner, Owners, Refused, Usage }
+import ./storage/block_map { BlockMap }
+import ./storage/disk { Disk, no_block }
+
+pub type BlockSize = disk.BlockSize
+
+// A removed file's id never refers to another file. Use an id only with the file system it came
+// from.
+pub type FileId = Id<File>
+
+pub type File {
+  pub readonly owners: Owners,
+  pub readonly size: Size,
+  // The blocks that the file holds, of data and of pointers.
+  pub readonly blocks: Size,
+  map: BlockMap,
+}
+
+pub type Problem = no_such_file | disk_full | file_too_large
+
+Problem is Shown {
+  fn text(self) -> Text {
+    match self {
+      :no_such_file => "there's no such file"
+      :disk_full => "the disk is full"
+      :file_too_large => "the file would be too large"
+    }
+  }
+}
+
+pub type FileSystem { device: Disk, files: IdMap<File>, pub readonly ledger: Ledger }
+
+pub fn FileSystem.new(
+  block_count: u32,
+  block_size: BlockSize = 1024,
+  grace: Grace = Grace {},
+) -> FileSystem {
+  FileSystem { device: Disk(block_count, block_size), files: IdMap.new(), ledger: Ledger(grace) }
+}
+
+pub fn FileSystem.free_blocks(self) -> Size { @device.free_count }
+
+// The most bytes that a file can have.
+pub fn FileSystem.max_file_size(self) -> Size { block_map.max_blocks(@device) * @device.block_size }
+
+// Returns a file's owners, its size and the number of its blocks.
+pub fn FileSystem.stat(self, id: FileId) -> File? { try @files.get(id) }
+
+pub fn FileSystem.set_limits(edit self, owner: Owner, limits: Limits, now: Moment) {
+  @ledger.set_limits(owner, limits, now)
+}
+
+pub fn FileSystem.set_grace(edit self, grace: Grace) { @ledger.set_grace(grace) }
+
+// Makes an empty file.
+pub fn FileSystem.create(edit self, owners: Owners, now: Moment) -> FileId fails Refused {
+  claim succeeds == (old @ledger).allows(owners, Usage { files: 1 }, now)
+  claim if fails { identical(self, old self) }
+
+  @ledger.charge(owners, Usage { files: 1 }, now)
+  @files.add(File { owners, size: 0, blocks: 0, map: BlockMap() })
+}
+
+// Writes all of `bytes` at an offset, or none of them. Only blocks that the file doesn't have yet
+// are charged, so no limit stops an overwrite.
+pub fn FileSystem.write(edit self, id: FileId, offset: Size, bytes: [u8], now: Moment)
+    fails Refused | Problem {
+  claim if fails { identical(self, old self) }
+
+  max_size = @max_file_size()
+  edit file = @files.get(id) else fail Problem.no_such_file
+  if bytes.is_empty() { return }
+  end = offset + bytes.size
+  if end > max_size { fail Problem.file_too_large }
+
+  block_size = @device.block_size
+  needed = file.map.missing(@device, offset / block_size, end.ceil_div(block_size))
+  if needed > @device.free_count { fail Problem.disk_full }
+  @ledger.charge(file.owners, Usage { blocks: needed }, now)
+
+  file.blocks += needed
+  file.size = max(file.size, end)
+  each_piece(block_size, offset, bytes.size, piece => {
+    block = file.map.find_or_allocate(edit @device, piece.index)
+    @device.contents(block)[piece.in_block..][..piece.size]
+      .copy_from(bytes[piece.in_buffer..][..piece.size])
+  })
+}
+
+// Fills the buffer from an offset, and returns how many bytes there were before the end of the
+// file. A hole reads as zeros.
+pub fn FileSystem.read(self, id: FileId, offset: Size, edit buffer: [u8]) -> Size fails Problem {
+  file = @files.get(id) else fail Problem.no_such_file
+  if offset >= file.size { return 0 }
+
+  size = min(buffer.size, file.size - offset)
+  each_piece(@device.block_size, offset, size, piece => {
+    block = file.map.find(@device, piece.index)
+    edit target = buffer[piece.in_buffer..][..piece.size]
+    if block == no_block {
+      target.fill(0)
+    } else {
+      target.copy_from(@device.contents(block)[piece.in_block..][..piece.size])
+    }
+  })
+
+  size
+}
+
+// Sets a file's size. Shrinking gives its blocks back, and growing adds a hole, which costs
+// nothing.
+pub fn FileSystem.truncate(edit self, id: FileId, size: Size) fails Problem {
+  // No limit stands in the way.
+  claim succeeds == ((old @files).has(id) and size <= (old self).max_file_size())
+  claim if fails { identical(self, old self) }
+
+  max_size = @max_file_size()
+  edit file = @files.get(id) else fail Problem.no_such_file
+  if size > max_size { fail Problem.file_too_large }
+
+  if size < file.size {
+    block_size = @device.block_size
+    freed = file.map.cut(edit @device, size.ceil_div(block_size))
+    file.blocks -= freed
+    release(edit @ledger, file.owners, Usage { blocks: freed })
+
+    // Otherwise the rest of the last block would show again if the file grew.
+    last = file.map.find(@device, size / block_size)
+    if last != no_block { @device.contents(last)[size % block_size..].fill(0) }
+  }
+
+  file.size = size
+}
+
+pub fn FileSystem.remove(edit self, id: FileId) fails Problem {
+  // No limit stands in the way.
+  claim succeeds == (old @files).has(id)
+  claim if fails { identical(self, old self) }
+
+  var file = @files.remove(id) else fail Problem.no_such_file
+  _ = file.map.cut(edit @device, 0)
+  release(edit @ledger, file.owners, file.charge())
+}
+
+fn File.charge(self) -> Usage { Usage { blocks: @blocks, files: 1 } }
+
+fn release(edit ledger: Ledger, owners: Owners, amount: Usage) {
+  ledger.release(owners, amount) catch _ { panic("a file's owners have been charged for it") }
+}
+
+// The part of a read or a write that falls in one block.
+data Piece { index: Size, in_block: Size, in_buffer: Size, size: Size }
+
+fn each_piece(block_size: BlockSize, offset: Size, total: Size, visit: fn(Piece)) {
+  var done = 0
+  while done < total {
+    in_block = (offset + done) % block_size
+    size = min(block_size - in_block, total - done)
+    visit(Piece { index: (offset + done) / block_size, in_block, in_buffer: done, size })
+    done += size
+  }
+}

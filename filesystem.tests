@@ -1,0 +1,98 @@
+import ./quota { Limit }
+
+const start = Moment.epoch()
+const ann = Owners { user: 1000, group: 100 }
+
+fn kib(count: Size) -> List<u8> { List.filled(count * 1024, u8('x')) }
+fn on_blocks(limit: Limit) -> Limits { Limits { blocks: limit } }
+fn FileSystem.usage(self, owner: Owner) -> Usage { @ledger.account(owner).usage() }
+
+fn FileSystem.contents(self, id: FileId) -> List<u8> {
+  var buffer = List.filled(4096, u8('?'))
+  size = @read(id, 0, edit buffer)
+  copy buffer[..size]
+}
+
+test "a pointer block is charged, and counts toward the limit" {
+  var fs = FileSystem(100)
+  fs.set_limits(:group(100), on_blocks(Limit { hard: 13 }), start)
+  file = fs.create(ann, start)
+  expect fs.write(file, 0, kib(13), start) fails Refused {
+    owner: :group(100),
+    resource: :blocks,
+    reason: :hard_limit,
+  }
+
+  expect fs.free_blocks() == 100 and fs.stat(file)?.size == 0
+
+  fs.set_limits(:group(100), on_blocks(Limit { hard: 14 }), start)
+  fs.write(file, 0, kib(13), start)
+  expect fs.usage(:user(1000)) == Usage { blocks: 14, files: 1 }
+  fs.truncate(file, 12 * 1024)
+  expect fs.usage(:user(1000)) == Usage { blocks: 12, files: 1 }
+}
+
+test "once grace has run out, a file can be overwritten, shrunk and removed, but not grown" {
+  var fs = FileSystem(100, grace: Grace { blocks: 1h })
+  fs.set_limits(:user(1000), on_blocks(Limit { soft: 2 }), start)
+  file = fs.create(ann, start)
+  fs.write(file, 0, kib(5), start)
+  expect fs.write(file, 0, kib(6), start + 1h) fails Refused { reason: :grace_expired, .. }
+  expect fs.write(file, 0, kib(5), start + 1h) succeeds
+  expect fs.truncate(file, 3000) succeeds
+  expect fs.remove(file) succeeds
+  expect fs.usage(:user(1000)) == Usage {} and fs.free_blocks() == 100
+}
+
+test "a limit on files stops new ones" {
+  var fs = FileSystem(0)
+  fs.set_limits(:user(1000), Limits { files: Limit { hard: 1 } }, start)
+  _ = fs.create(ann, start)
+  expect fs.create(ann, start) fails Refused { resource: :files, .. }
+}
+
+test "a write that the disk can't hold isn't charged" {
+  var fs = FileSystem(13)
+  file = fs.create(ann, start)
+  expect fs.write(file, 0, kib(13), start) fails Problem.disk_full
+  expect fs.usage(:user(1000)) == Usage { files: 1 }
+}
+
+test "holes and bytes that were cut off read as zeros" {
+  var fs = FileSystem(100, 16)
+  file = fs.create(ann, start)
+  fs.write(file, 30, "secret", start)
+  fs.truncate(file, 33)
+  fs.truncate(file, 50)
+  expect fs.contents(file) == concat([[u8(0); 30], "sec", [u8(0); 17]])
+  expect fs.stat(file)?.blocks == 2
+}
+
+test "the last byte of the largest file takes four blocks" {
+  var fs = FileSystem(4, each<BlockSize>(16, 1024, 32768))
+  file = fs.create(ann, start)
+  last = fs.max_file_size() - 1
+  expect fs.write(file, last, "ab", start) fails Problem.file_too_large
+  expect fs.write(file, 1 << 56, "ab", start) fails Problem.file_too_large
+  expect fs.truncate(file, last + 2) fails Problem.file_too_large
+  fs.write(file, last, "a", start)
+  expect fs.usage(:group(100)) == Usage { blocks: 4, files: 1 }
+
+  var buffer = [u8('?'); 3]
+  expect fs.read(file, last - 1, edit buffer) == 2 and buffer == [0, 'a', '?']
+  fs.truncate(file, last)
+  fs.remove(file)
+  expect fs.free_blocks() == 4
+}
+
+test "a removed file's id doesn't reach the file that replaces it" {
+  var fs = FileSystem(100)
+  removed = fs.create(ann, start)
+  fs.remove(removed)
+  _ = fs.create(ann, start)
+  expect fs.stat(removed) is none
+  expect fs.write(removed, 0, "a", start) fails Problem.no_such_file
+  expect fs.contents(removed) fails Problem.no_such_file
+  expect fs.truncate(removed, 0) fails Problem.no_such_file
+  expect fs.remove(removed) fails Problem.no_such_file
+}
