@@ -5,7 +5,7 @@
 pub module
 
 import idmap { Id, IdMap }
-import ./quota { Grace, Ledger, Limits, Owner, Owners, Refused, Usage }
+import ./quota { Grace, Ledger, Limits, Mismatch, NotCharged, Owner, Owners, Refused, Tally, Usage }
 import ./storage/block_map { BlockMap }
 import ./storage/disk { Disk, no_block }
 
@@ -73,6 +73,7 @@ pub fn FileSystem.create(edit self, owners: Owners, now: Moment) -> FileId fails
 pub fn FileSystem.write(edit self, id: FileId, offset: Size, bytes: [u8], now: Moment)
     fails Refused | Problem {
   claim if fails { identical(self, old self) }
+  claim before Disk.allocate(_) { Ledger.charge returned _ }
 
   max_size = @max_file_size()
   edit file = @files.get(id) else fail Problem.no_such_file
@@ -149,11 +150,60 @@ pub fn FileSystem.remove(edit self, id: FileId) fails Problem {
   release(edit @ledger, file.owners, file.charge())
 }
 
+// Gives a file to another user, another group or both, along with its whole charge.
+pub fn FileSystem.change_owners(edit self, id: FileId, owners: Owners, now: Moment)
+    fails Refused | Problem {
+  claim if fails { identical(self, old self) }
+  claim if succeeds { @files.get(id) is some(given) and given.owners == owners }
+
+  spec files = old @files
+  claim if succeeds { Ledger.transfer returned _ }
+  claim Ledger.transfer.calls.size <= 1
+  claim before Ledger.transfer(_, from, to, amount, _) {
+    files.get(id) is some(held)
+      and from == held.owners
+      and to == owners
+      and amount.blocks == held.blocks
+      and amount.files == 1
+  }
+
+  edit file = @files.get(id) else fail Problem.no_such_file
+  @ledger.transfer(file.owners, owners, file.charge(), now) catch NotCharged(_) {
+    books_are_wrong()
+  }
+
+  file.owners = owners
+}
+
+// Recounts every file from the pointers on the disk, and returns where the books disagree.
+pub fn FileSystem.audit(self) -> List<Mismatch> { @ledger.audit(@recount()) }
+
+// Switches to other books, such as saved ones, with their limits and deadlines. Their usage may be
+// out of date, so it's corrected by a recount, and the corrections are returned.
+pub fn FileSystem.restore(edit self, take ledger: Ledger, now: Moment) -> List<Mismatch> {
+  @ledger = ledger
+  @ledger.repair(@recount(), now)
+}
+
+// This ignores File.blocks, which is one of the running totals that it's meant to check.
+fn FileSystem.recount(self) -> Tally {
+  var count = Tally()
+  for file in @files.values {
+    count.add(file.owners, Usage { blocks: file.map.count(@device), files: 1 }) catch _ {
+      panic("a disk has fewer than 2^32 blocks, and its files fit in memory")
+    }
+  }
+
+  count
+}
+
 fn File.charge(self) -> Usage { Usage { blocks: @blocks, files: 1 } }
 
 fn release(edit ledger: Ledger, owners: Owners, amount: Usage) {
-  ledger.release(owners, amount) catch _ { panic("a file's owners have been charged for it") }
+  ledger.release(owners, amount) catch _ { books_are_wrong() }
 }
+
+fn books_are_wrong() -> never { panic("a file's owners weren't charged for it") }
 
 // The part of a read or a write that falls in one block.
 data Piece { index: Size, in_block: Size, in_buffer: Size, size: Size }

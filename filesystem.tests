@@ -96,3 +96,45 @@ test "a removed file's id doesn't reach the file that replaces it" {
   expect fs.truncate(removed, 0) fails Problem.no_such_file
   expect fs.remove(removed) fails Problem.no_such_file
 }
+
+test "a file's pointer blocks go with it to its new owners, or it stays where it is" {
+  bo = Owners { user: 1001, group: 200 }
+  var fs = FileSystem(100)
+  file = fs.create(ann, start)
+  fs.write(file, 0, kib(13), start)
+  fs.set_limits(:group(200), on_blocks(Limit { hard: 13 }), start)
+  expect fs.change_owners(file, bo, start) fails Refused { owner: :group(200), .. }
+  expect fs.stat(file)?.owners == ann and fs.audit().is_empty()
+
+  fs.set_limits(:group(200), Limits {}, start)
+  fs.change_owners(file, bo, start)
+  expect fs.ledger.accounts().map(((owner, _)) => owner) == [:user(1001), :group(200)]
+  expect fs.usage(:user(1001)) == Usage { blocks: 14, files: 1 } and fs.audit().is_empty()
+
+  fs.remove(file)
+  expect fs.change_owners(file, ann, start) fails Problem.no_such_file
+}
+
+test "an audit sees a block that was never charged" {
+  var fs = FileSystem(100)
+  id = fs.create(ann, start)
+  _ = fs.files.at(id).map.find_or_allocate(edit fs.device, 12)
+  expect fs.audit() == [Owner.user(1000), :group(100)].map(owner => {
+    Mismatch { owner, recorded: Usage { files: 1 }, counted: Usage { blocks: 2, files: 1 } }
+  })
+}
+
+test "old books keep their limits and deadlines, and get today's usage" {
+  var fs = FileSystem(100, grace: Grace { blocks: 1h })
+  fs.set_limits(:user(1000), on_blocks(Limit { soft: 2 }), start)
+  file = fs.create(ann, start)
+  fs.write(file, 0, kib(3), start)
+  saved = fs.ledger.save()
+  fs.write(file, 0, kib(5), start)
+  fs.set_limits(:user(1000), Limits {}, start)
+
+  corrections = fs.restore(Ledger.load(saved), start + 2h)
+  expect corrections.map(each => (each.recorded.blocks, each.counted.blocks)) == [(3, 5), (3, 5)]
+  expect fs.audit().is_empty()
+  expect fs.write(file, 0, kib(6), start + 2h) fails Refused { reason: :grace_expired, .. }
+}
