@@ -1,0 +1,258 @@
+// Runs random histories on the file system and on a slow model of the spec. The model keeps no
+// totals: it tries each change on a copy of its files, and counts everything before and after.
+import quota { Grace, Ledger, Limit, Limits, Owner, Owners, Refused, Resource }
+import random { Rng }
+import quota/filesystem { FileId, FileSystem, Problem }
+
+// A pointer block has four slots, so a file has at most 12 + 4 + 16 + 64 blocks.
+const block_size = 16
+const max_size = 96 * block_size
+const disk_blocks = 70
+const ids: List<u32> = [0, 0x10, 0xffff_ffff]
+
+data ModelFile { owners: Owners, bytes: List<u8> = [], written: Set<Int> = Set() }
+
+type Model {
+  files: Map<FileId, ModelFile> = Map(),
+  limits: Map<(Owner, Resource), Limit> = Map(),
+  deadlines: Map<(Owner, Resource), Moment> = Map(),
+  grace: Grace = Grace { blocks: 20s, files: 10s },
+  now: Moment = Moment.epoch(),
+}
+
+type Outcome = done | refused(Refused) | problem(Problem)
+
+// Names each pointer block by its tree, its level and its position there, and counts the names.
+fn ModelFile.blocks(self) -> Int {
+  var pointer_blocks = Set<(Int, Int, Int)>()
+  for index in @written {
+    for (first, end, levels) in [(12, 16, 1), (16, 32, 2), (32, 96, 3)] {
+      if not first <= index < end { continue }
+      for level in 1..=levels {
+        pointer_blocks.add((levels, level, (index - first) / (1 << (2 * level))))
+      }
+    }
+  }
+
+  @written.size + pointer_blocks.size
+}
+
+fn used(files: Map<FileId, ModelFile>, owner: Owner, resource: Resource) -> Int {
+  var total = 0
+  for _, file in files {
+    if owner != :user(file.owners.user) and owner != :group(file.owners.group) { continue }
+    total += if resource is :blocks { file.blocks() } else { 1 }
+  }
+
+  total
+}
+
+fn free_blocks(files: Map<FileId, ModelFile>) -> Int {
+  disk_blocks - files.values().sum(file => file.blocks())
+}
+
+fn all_meters() -> List<(Owner, Resource)> {
+  owners = ids.map(id => Owner.user(id)) + ids.map(id => Owner.group(id))
+  owners.flat_map(owner => Resource.all.map(resource => (owner, resource)))
+}
+
+fn Model.limit(self, owner: Owner, resource: Resource) -> Limit {
+  @limits.get((owner, resource)) else Limit {}
+}
+
+fn Model.period(self, resource: Resource) -> Duration {
+  if resource is :blocks { @grace.blocks } else { @grace.files }
+}
+
+// What the spec says of making a file look like this.
+fn Model.judge(self, id: FileId, file: ModelFile) -> Outcome {
+  var after = copy @files
+  after[id] = file
+  if free_blocks(after) < 0 { return :problem(:disk_full) }
+  for (owner, resource) in all_meters() {
+    total = used(after, owner, resource)
+    if total <= used(@files, owner, resource) { continue }
+    limit = @limit(owner, resource)
+    if limit.hard is some(hard) and total > hard {
+      return :refused(Refused { owner, resource, reason: :hard_limit })
+    }
+
+    time_left = if @deadlines.get((owner, resource)) is some(deadline) {
+      deadline - @now
+    } else {
+      @period(resource)
+    }
+
+    if limit.soft is some(soft) and total > soft and time_left <= 0s {
+      return :refused(Refused { owner, resource, reason: :grace_expired })
+    }
+  }
+
+  :done
+}
+
+fn Model.update_clocks(edit self) {
+  for (owner, resource) in all_meters() {
+    if @limit(owner, resource).soft is some(soft) and used(@files, owner, resource) > soft {
+      if not @deadlines.has((owner, resource)) {
+        @deadlines[(owner, resource)] = @now + @period(resource)
+      }
+    } else {
+      _ = @deadlines.swap_remove((owner, resource))
+    }
+  }
+}
+
+fn any_id(edit rng: Rng) -> u32 { ids[rng.below(ids.size)] }
+
+fn any_owners(edit rng: Rng) -> Owners {
+  Owners { user: any_id(edit rng), group: any_id(edit rng) }
+}
+
+fn any_limit(edit rng: Rng, scale: Int) -> Limit {
+  var limit = Limit {}
+  if rng.below(3) > 0 { limit.soft = rng.below(scale) }
+  if rng.below(3) > 0 { limit.hard = rng.below(2 * scale) }
+  limit
+}
+
+fn create(edit fs: FileSystem, edit model: Model, edit rng: Rng) -> Outcome {
+  file = ModelFile { owners: any_owners(edit rng) }
+  expected = model.judge(FileId.from_number(u64.max_value()), file)
+  id = fs.create(file.owners, model.now) catch refused {
+    expect expected == :refused(refused)
+    return expected
+  }
+
+  expect expected == :done and not model.files.has(id)
+  model.files[id] = file
+  expected
+}
+
+fn write(edit fs: FileSystem, edit model: Model, edit rng: Rng, id: FileId) -> Outcome {
+  offset = rng.below(if rng.below(2) == 0 { max_size } else { max_size / 3 })
+  bytes =
+    List.filled_by(rng.below(if rng.below(2) == 0 { 200 } else { 20 }), _ => u8(1 + rng.below(255)))
+  var file = copy model.files[id]
+  for at, byte in bytes {
+    file.bytes.grow_to(offset + at + 1, 0)
+    file.bytes[offset + at] = byte
+    file.written.add((offset + at) / block_size)
+  }
+
+  expected = if file.bytes.size > max_size {
+    Outcome.problem(:file_too_large)
+  } else {
+    model.judge(id, file)
+  }
+
+  expect outcome_of(() => fs.write(id, offset, bytes, model.now)) == expected
+  if expected is :done { model.files[id] = file }
+  expected
+}
+
+fn change_owners(edit fs: FileSystem, edit model: Model, edit rng: Rng, id: FileId) -> Outcome {
+  file = ModelFile { ..model.files[id], owners: any_owners(edit rng) }
+  expected = model.judge(id, file)
+  expect outcome_of(() => fs.change_owners(id, file.owners, model.now)) == expected
+  if expected is :done { model.files[id] = file }
+  expected
+}
+
+fn outcome_of(call: fn() fails Refused | Problem) -> Outcome {
+  call() catch failure {
+    return match failure {
+      Refused(refused) => :refused(refused)
+      Problem(problem) => :problem(problem)
+    }
+  }
+
+  :done
+}
+
+fn truncate(edit fs: FileSystem, edit model: Model, edit rng: Rng, id: FileId) {
+  size = rng.below(max_size + 1)
+  fs.truncate(id, size)
+  edit file = model.files[id]
+  file.bytes.truncate(size)
+  file.bytes.grow_to(size, 0)
+  file.written.retain(index => index * block_size < size)
+}
+
+fn set_limits(edit fs: FileSystem, edit model: Model, edit rng: Rng) {
+  owner = if rng.below(2) == 0 {
+    Owner.user(any_id(edit rng))
+  } else {
+    Owner.group(any_id(edit rng))
+  }
+
+  limits = Limits { blocks: any_limit(edit rng, 40), files: any_limit(edit rng, 4) }
+  fs.set_limits(owner, limits, model.now)
+  model.limits[(owner, :blocks)] = limits.blocks
+  model.limits[(owner, :files)] = limits.files
+}
+
+fn take_step(edit fs: FileSystem, edit model: Model, edit rng: Rng) -> Outcome {
+  if model.files.is_empty() { return create(edit fs, edit model, edit rng) }
+  id = model.files.keys()[rng.below(model.files.size)]
+  match rng.below(20) {
+    0..=2 => return create(edit fs, edit model, edit rng)
+    3..=9 => return write(edit fs, edit model, edit rng, id)
+    10..=12 => return change_owners(edit fs, edit model, edit rng, id)
+    13 => truncate(edit fs, edit model, edit rng, id)
+    14..=15 => {
+      fs.remove(id)
+      _ = model.files.swap_remove(id)
+    }
+    16..=17 => set_limits(edit fs, edit model, edit rng)
+    18 => {
+      model.grace = Grace { blocks: rng.below(3) * 10s, files: rng.below(3) * 10s }
+      fs.set_grace(model.grace)
+    }
+    else => expect fs.restore(Ledger.load(fs.ledger.save()), model.now).is_empty()
+  }
+
+  :done
+}
+
+fn expect_same(fs: FileSystem, model: Model) {
+  expect fs.audit().is_empty() and fs.free_blocks() == free_blocks(model.files)
+  for (owner, resource) in all_meters() {
+    account = fs.ledger.account(owner)
+    meter = if resource is :blocks { account.blocks } else { account.files }
+    expect meter.used == used(model.files, owner, resource)
+    expect meter.limit == model.limit(owner, resource)
+    expect meter.deadline == model.deadlines.get((owner, resource))
+  }
+
+  for id, file in model.files {
+    expect fs.stat(id)?.owners == file.owners and fs.stat(id)?.blocks == file.blocks()
+    var buffer = [u8('?'); max_size]
+    size = fs.read(id, 0, edit buffer)
+    expect buffer[..size] == file.bytes
+  }
+}
+
+// Returns the outcomes that came up.
+fn run_history(seed: u64, steps: Size) -> List<Outcome> {
+  var model = Model {}, rng = random.new(seed)
+  var fs = FileSystem(disk_blocks, block_size, model.grace)
+  List.filled_by(steps, _ => {
+    outcome = take_step(edit fs, edit model, edit rng)
+    model.update_clocks()
+    expect_same(fs, model)
+    model.now += (rng.below(4) - 1) * 2s  // The clock sometimes stands still, or goes back.
+    outcome
+  })
+}
+
+test "the file system agrees with the model" (seed: u64) { _ = run_history(seed, 100) }
+
+test "a long history agrees too, and meets every kind of refusal" {
+  outcomes = run_history(1, 3000)
+  expect outcomes.has(:problem(:disk_full)) and outcomes.has(:problem(:file_too_large))
+  for (owner, resource) in all_meters() {
+    expect outcomes.has(:refused(Refused { owner, resource, reason: :hard_limit }))
+    expect outcomes.has(:refused(Refused { owner, resource, reason: :grace_expired }))
+  }
+}
