@@ -29,7 +29,7 @@ pub Meter is Equal
 pub fn Meter.new() -> Meter { Meter {} }
 
 // Rebuilds a saved meter. Returns none if its deadline doesn't go with its usage.
-pub fn Meter.restore(used: Size, limit: Limit, deadline: Moment?) -> Meter? {
+internal fn Meter.restore(used: Size, limit: Limit, deadline: Moment?) -> Meter? {
   if (deadline is not none) == is_over(used, limit.soft) {
     Meter { used, limit, deadline }
   } else {
@@ -57,7 +57,13 @@ pub fn Meter.refusal(self, amount: Size, grace: GracePeriod, now: Moment) -> Rea
 }
 
 // Returns the meter with another usage and limit, whether or not the limit allows that usage.
-pub fn Meter.updated(self, used: Size, limit: Limit, grace: GracePeriod, now: Moment) -> Meter {
+internal fn Meter.updated(
+  self,
+  used: Size,
+  limit: Limit,
+  grace: GracePeriod,
+  now: Moment,
+) -> Meter {
   claim result.used == used and result.limit == limit
 
   // Passing the soft limit earns one whole grace period, and staying over it never earns more.
@@ -67,7 +73,7 @@ pub fn Meter.updated(self, used: Size, limit: Limit, grace: GracePeriod, now: Mo
   Meter { used, limit, deadline }
 }
 
-pub fn Meter.add(edit self, amount: Size, grace: GracePeriod, now: Moment) {
+internal fn Meter.add(edit self, amount: Size, grace: GracePeriod, now: Moment) {
   proved require @refusal(amount, grace, now) is none
   claim self == (old self).updated(old @used + amount, old @limit, grace, now)
 
@@ -78,7 +84,7 @@ pub fn Meter.add(edit self, amount: Size, grace: GracePeriod, now: Moment) {
   self = @updated(@used + amount, @limit, grace, now)
 }
 
-pub fn Meter.subtract(edit self, amount: Size) {
+internal fn Meter.subtract(edit self, amount: Size) {
   proved require amount <= @used
   claim @used == old @used - amount and @limit == old @limit
   claim @deadline is none or @deadline == old @deadline
