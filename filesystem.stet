@@ -4,7 +4,6 @@
 
 pub module
 
-import idmap { Id, IdMap }
 import ./quota { Grace, Ledger, Limits, Mismatch, NotCharged, Owner, Owners, Refused, Tally, Usage }
 import ./storage/block_map { BlockMap }
 import ./storage/disk { Disk, no_block }
@@ -13,7 +12,7 @@ pub type BlockSize = disk.BlockSize
 
 // A removed file's id never refers to another file. Use an id only with the file system it came
 // from.
-pub type FileId = Id<File>
+pub type FileId = distinct Int
 
 pub type File {
   pub readonly owners: Owners,
@@ -35,14 +34,24 @@ Problem is Shown {
   }
 }
 
-pub type FileSystem { device: Disk, files: IdMap<File>, pub readonly ledger: Ledger }
+pub type FileSystem {
+  device: Disk,
+  files: Map<FileId, File>,
+  next_id: Size,
+  pub readonly ledger: Ledger,
+}
 
 pub fn FileSystem.new(
   block_count: u32,
   block_size: BlockSize = 1024,
   grace: Grace = Grace {},
 ) -> FileSystem {
-  FileSystem { device: Disk(block_count, block_size), files: IdMap.new(), ledger: Ledger(grace) }
+  FileSystem {
+    device: Disk(block_count, block_size),
+    files: Map(),
+    next_id: 1,
+    ledger: Ledger(grace),
+  }
 }
 
 pub fn FileSystem.free_blocks(self) -> Size { @device.free_count }
@@ -65,7 +74,10 @@ pub fn FileSystem.create(edit self, owners: Owners, now: Moment) -> FileId fails
   claim if fails { identical(self, old self) }
 
   @ledger.charge(owners, Usage { files: 1 }, now)
-  @files.add(File { owners, size: 0, blocks: 0, map: BlockMap() })
+  id = FileId(@next_id)
+  @next_id += 1
+  @files[id] = File { owners, size: 0, blocks: 0, map: BlockMap() }
+  id
 }
 
 // Writes all of `bytes` at an offset, or none of them. Only blocks that the file doesn't have yet
@@ -145,7 +157,7 @@ pub fn FileSystem.remove(edit self, id: FileId) fails Problem {
   claim succeeds == (old @files).has(id)
   claim if fails { identical(self, old self) }
 
-  var file = @files.remove(id) else fail Problem.no_such_file
+  var file = @files.swap_remove(id) else fail Problem.no_such_file
   _ = file.map.cut(edit @device, 0)
   release(edit @ledger, file.owners, file.charge())
 }
@@ -188,7 +200,7 @@ pub fn FileSystem.restore(edit self, take ledger: Ledger, now: Moment) -> List<M
 // This ignores File.blocks, which is one of the running totals that it's meant to check.
 fn FileSystem.recount(self) -> Tally {
   var count = Tally()
-  for file in @files.values {
+  for _, file in @files {
     count.add(file.owners, Usage { blocks: file.map.count(@device), files: 1 }) catch _ {
       panic("a disk has fewer than 2^32 blocks, and its files fit in memory")
     }

@@ -118,7 +118,7 @@ fn any_limit(edit rng: Rng, scale: Int) -> Limit {
 
 fn create(edit fs: FileSystem, edit model: Model, edit rng: Rng) -> Outcome {
   file = ModelFile { owners: any_owners(edit rng) }
-  expected = model.judge(FileId.from_number(u64.max_value()), file)
+  expected = model.judge(FileId(-1), file)
   id = fs.create(file.owners, model.now) catch refused {
     expect expected == :refused(refused)
     return expected
