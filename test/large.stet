@@ -1,0 +1,41 @@
+// Fills a disk with one large file and the small files of 200,000 users, and checks the books.
+import quota { Image, Ledger, Owners, Usage }
+import quota/filesystem { FileSystem }
+
+const now = Moment.epoch()
+const user_count = 200_000
+const large_kib = 70_000
+
+// The single indirect block, the full double indirect tree, and the 1 + 1 + 17 pointer blocks that
+// the last 4,196 KiB need.
+const large_blocks = large_kib + 1 + 257 + 19
+
+fn confirm(is_true: Bool, what: Str) {
+  if not is_true { panic("expected that {what}") }
+}
+
+fn main() {
+  var fs = FileSystem(large_blocks + user_count)
+  large = fs.create(Owners { user: 0, group: 0 }, now)
+  fs.write(large, 0, List.filled(large_kib * 1024, u8('x')), now)
+  small = List.filled_by(user_count, n => {
+    file = fs.create(Owners { user: u32(n + 1) *% 0x9e37_79b1, group: u32(1 + n % 1000) }, now)
+    fs.write(file, 0, "hello", now)
+    file
+  })
+
+  confirm(fs.free_blocks() == 0, "the disk is exactly full")
+  confirm(fs.audit().is_empty(), "a recount agrees")
+
+  saved = fs.ledger.save()
+  on_disk = Image.open(saved).account(:user(0)).usage()
+  confirm(on_disk == Usage { blocks: large_blocks, files: 1 }, "pointer blocks are charged")
+  confirm(fs.restore(Ledger.load(saved), now).is_empty(), "the saved books are right")
+
+  for file in small { fs.change_owners(file, Owners { user: 0, group: 0 }, now) }
+  confirm(fs.ledger.accounts().size == 2 and fs.audit().is_empty(), "every charge has moved")
+
+  for file in small + [large] { fs.remove(file) }
+  confirm(fs.ledger.accounts().is_empty(), "nobody is charged for an empty disk")
+  confirm(fs.free_blocks() == large_blocks + user_count, "every block is free")
+}
