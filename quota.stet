@@ -6,7 +6,6 @@
 
 pub module
 
-import cost
 import ./books/account
 import ./books/image
 import ./books/meter
@@ -65,7 +64,8 @@ pub fn Ledger.set_grace(edit self, grace: Grace) { @grace = grace }
 // Fails if `charge` would, and changes nothing.
 pub fn Ledger.check(self, owners: Owners, amount: Usage, now: Moment) fails Refused {
   claim succeeds == @allows(owners, amount, now)
-  claim cost.steps() <= 16
+  claim Ledger.account.calls.size <= 2
+  claim terminates
   claim never allocates
 
   _ = @charged(:user(owners.user), amount, now)

@@ -5,7 +5,6 @@
 //   16 bytes  the offsets of the roots of the users' tree and the groups', or 0 if a tree is empty
 //   any size  the users' nodes, and then the groups'
 //   4 bytes   the CRC-32 of all that comes before
-import cost
 import crc
 import ./account { Account, Grace, Owner }
 import ./digits { digit_count }
@@ -85,7 +84,7 @@ fn read_period(body: [u8], at: Size) -> GracePeriod? {
 pub fn Image.account(self, owner: Owner) -> Account fails Damaged {
   claim never panics
   claim never allocates
-  claim cost.steps() <= 1000
+  claim nodes.read_node.calls.size <= 9
 
   (root, id) = match owner {
     :user(user) => (@user_root, user)

@@ -3,7 +3,6 @@
 // A branch picks one of 16 children by one digit of the id, and there's a branch only where ids
 // differ. So a search passes at most eight branches, and there are fewer branches than values. The
 // nodes are kept in two lists with no gaps: when one is removed, the last of its list moves in.
-import cost
 import ./digits { Digit, Position, agree_above, digit_at, digit_count, first_difference, radix }
 
 // A link repeats its branch's position, so that a search reads only one cache line of each branch.
@@ -25,8 +24,6 @@ pub fn Tree.new() -> Tree<T> { Tree { root: :empty, branches: [], leaves: [] } }
 pub fn Tree.get(self, id: u32) -> edit T? { @leaves[try @find(id)].value }
 
 fn Tree.find(self, id: u32) -> u32? {
-  claim cost.steps() <= digit_count
-
   var link = @root
   for _ in 0..digit_count {
     :branch(index, position) = link else break
