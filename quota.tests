@@ -163,4 +163,15 @@ test "neither the books nor a count can overflow" {
 
   expect count.add(bo, blocks(1)) fails Overflow {}
   expect ledger.audit(count).is_empty()
+
+  ledger.charge(ann, Usage { files: meter.max_count }, start)
+  count.add(ann, Usage { files: meter.max_count })
+  expect ledger.charge(bo, Usage { files: 1 }, start) fails Refused {
+    resource: :files,
+    reason: :overflow,
+    ..,
+  }
+
+  expect count.add(bo, Usage { files: 1 }) fails Overflow {}
+  expect ledger.audit(count).is_empty()
 }

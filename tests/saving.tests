@@ -171,3 +171,8 @@ test "whatever byte is forged, a file that loads is also read the same way in pl
     expect_same_in_place(loaded)
   }
 }
+
+test "a lookup refuses a node that's cut short" {
+  bytes = with_user_tree([0, 1, 0, 0], 0)
+  expect Image.open(bytes).account(:user(1)) fails :malformed
+}
