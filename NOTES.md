@@ -16,3 +16,25 @@
 4. Giving a file away moves its whole charge or none of it, and whatever is refused changes nothing.
 5. A check takes the same bounded work, however many users, groups and files there are.
 6. Saved books read back exactly as they were, and damaged ones are refused.
+
+## Other rules
+- Using exactly as much as a limit says is within it. Grace has run out at the deadline itself, so
+  with a grace period of 0 a soft limit can't be passed.
+- No owner is exempt, not even user 0, and the package doesn't ask who may set limits or give files
+  away.
+- Limits can be set below an owner's usage, and a soft limit can be above the hard one.
+- Setting a soft limit below the usage starts the clock, unless it's running already. New limits and
+  grace periods never move a deadline. To give someone fresh grace, lift the soft limit and set it
+  again.
+- A deadline is compared with the time that the caller passes, so a clock that's set back gives more
+  time.
+- Receiving a file is growth, and can be refused or start a clock. An owner who stays the same isn't
+  checked.
+- If several things stop a write, it reports the first of these: the file's size, the disk, the
+  user and the group. For one owner, blocks come before files, and the hard limit before grace.
+- Overwriting a block is never refused. Holes cost nothing, but written zeros take blocks. A write of
+  no bytes doesn't extend a file.
+- A repair records what was counted even if that's over a hard limit. It keeps limits, and a deadline
+  if the owner is still over the soft limit.
+- An owner with no usage and no limits has no record.
+- Only the books are saved. The simulated disk and its files live in memory.

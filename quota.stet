@@ -12,14 +12,13 @@ import ./books/meter
 import ./books/tally
 import ./books/tree { Tree }
 
-pub type GracePeriod = meter.GracePeriod
-
 pub type Owner = account.Owner
 pub type Owners = account.Owners
 pub type Resource = account.Resource
 pub type Usage = account.Usage
 pub type Limit = meter.Limit
 pub type Limits = account.Limits
+pub type GracePeriod = meter.GracePeriod
 pub type Grace = account.Grace
 pub type Meter = meter.Meter
 pub type Account = account.Account
