@@ -113,6 +113,8 @@ pub fn Image.account(self, owner: Owner) -> Account fails Damaged {
 pub fn each_record(image: Image, visit: fn(Owner, Account)) fails Damaged {
   var at = header_size
   while at < image.body.size {
+    decreases image.body.size - at
+
     is_user = at <= image.user_root
     node = nodes.read_node(image.body, edit at) else fail :malformed
     if node is :record(record) {
