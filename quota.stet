@@ -31,6 +31,7 @@ pub type Image = image.Image
 pub type Damaged = image.Damaged
 
 pub type Ledger { users: Tree<Account>, groups: Tree<Account>, pub readonly grace: Grace }
+  claim @users.is_valid() and @groups.is_valid()
 
 pub fn Ledger.new(grace: Grace = Grace {}) -> Ledger {
   Ledger { users: Tree.new(), groups: Tree.new(), grace }
@@ -232,6 +233,8 @@ fn Ledger.store(edit self, owner: Owner, updated: Account) {
 }
 
 fn store_in(edit accounts: Tree<Account>, id: u32, updated: Account) {
+  proved require accounts.is_valid()
+
   if updated.is_blank() { accounts.remove(id) } else { accounts.put(id, updated) }
 }
 
