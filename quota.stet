@@ -32,13 +32,20 @@ pub type Damaged = image.Damaged
 
 pub type Ledger { users: Tree<Account>, groups: Tree<Account>, pub readonly grace: Grace }
   claim @users.is_valid() and @groups.is_valid()
+  claim every pub method except [set_grace] { @grace == old @grace }
 
 pub fn Ledger.new(grace: Grace = Grace {}) -> Ledger {
+  claim result.grace == grace
+  claim every owner: Owner { result.account(owner) == Account {} }
+
   Ledger { users: Tree.new(), groups: Tree.new(), grace }
 }
 
 // Returns an owner's usage, limits and deadlines. An unknown owner has a blank account.
 pub fn Ledger.account(self, owner: Owner) -> Account {
+  claim never panics
+  claim terminates
+
   match owner {
     :user(id) => @users.get(id) else Account {}
     :group(id) => @groups.get(id) else Account {}
@@ -54,16 +61,29 @@ pub fn Ledger.accounts(self) -> List<(Owner, Account)> {
 // Replaces an owner's limits, even with ones that they're already over. If that puts them over a
 // soft limit, their grace starts now. If they were over it already, their deadline stays.
 pub fn Ledger.set_limits(edit self, owner: Owner, limits: Limits, now: Moment) {
+  spec before = (old self).account(owner)
+  claim @account(owner).usage() == before.usage() and @account(owner).limits() == limits
+  claim @account(owner).keeps_time(before, @grace, now)
+  claim every other: Owner {
+    other == owner or @account(other) == (old self).account(other)
+  }
+
   current = @account(owner)
   @store(owner, current.updated(current.usage(), limits, @grace, now))
 }
 
 // Sets the length of the grace periods that start from now on.
-pub fn Ledger.set_grace(edit self, grace: Grace) { @grace = grace }
+pub fn Ledger.set_grace(edit self, grace: Grace) {
+  claim @grace == grace
+  claim every owner: Owner { @account(owner) == (old self).account(owner) }
+
+  @grace = grace
+}
 
 // Fails if `charge` would, and changes nothing.
 pub fn Ledger.check(self, owners: Owners, amount: Usage, now: Moment) fails Refused {
   claim succeeds == @allows(owners, amount, now)
+  claim if fails refused { @refusal(owners, amount, now) == refused }
   claim Ledger.account.calls.size <= 2
   claim terminates
   claim never allocates
@@ -75,17 +95,21 @@ pub fn Ledger.check(self, owners: Owners, amount: Usage, now: Moment) fails Refu
 // Adds `amount` to both the user's account and the group's, or else to neither.
 pub fn Ledger.charge(edit self, owners: Owners, amount: Usage, now: Moment) fails Refused {
   claim succeeds == (old self).allows(owners, amount, now)
+  claim if fails refused { (old self).refusal(owners, amount, now) == refused }
   claim if fails { identical(self, old self) }
 
-  spec ledger = old self
-  claim before Ledger.store(_, owner, updated) {
-    owners.has(owner) and updated.usage().is_sum_of(ledger.account(owner).usage(), amount)
+  claim if succeeds {
+    every owner: Owner {
+      before = (old self).account(owner)
+      if owners.has(owner) {
+        @account(owner).has_gained(before, amount, @grace, now)
+      } else {
+        @account(owner) == before
+      }
+    }
   }
 
-  claim if succeeds {
-    Ledger.store(owner: :user(owners.user)) called
-      and Ledger.store(owner: :group(owners.group)) called
-  }
+  claim @is_fair_after(old self, now)
 
   user = @charged(:user(owners.user), amount, now)
   group = @charged(:group(owners.group), amount, now)
@@ -101,14 +125,15 @@ pub fn Ledger.release(edit self, owners: Owners, amount: Usage) fails NotCharged
 
   claim if fails { identical(self, old self) }
 
-  spec ledger = old self
-  claim before Ledger.store(_, owner, updated) {
-    owners.has(owner) and ledger.account(owner).usage().is_sum_of(updated.usage(), amount)
-  }
-
   claim if succeeds {
-    Ledger.store(owner: :user(owners.user)) called
-      and Ledger.store(owner: :group(owners.group)) called
+    every owner: Owner {
+      before = (old self).account(owner)
+      if owners.has(owner) {
+        @account(owner).has_lost(before, amount)
+      } else {
+        @account(owner) == before
+      }
+    }
   }
 
   user = @released(:user(owners.user), amount)
@@ -127,24 +152,20 @@ pub fn Ledger.transfer(edit self, from: Owners, to: Owners, amount: Usage, now: 
 
   claim if fails { identical(self, old self) }
 
-  // Only an owner who changes is written, with the whole amount more or less. None is left out.
-  spec ledger = old self
-  claim before Ledger.store(_, owner, updated) {
-    from.has(owner) != to.has(owner)
-      and if to.has(owner) {
-        updated.usage().is_sum_of(ledger.account(owner).usage(), amount)
+  claim if succeeds {
+    every owner: Owner {
+      before = (old self).account(owner)
+      if from.has(owner) == to.has(owner) {
+        @account(owner) == before
+      } else if to.has(owner) {
+        @account(owner).has_gained(before, amount, @grace, now)
       } else {
-        ledger.account(owner).usage().is_sum_of(updated.usage(), amount)
+        @account(owner).has_lost(before, amount)
       }
+    }
   }
 
-  claim if succeeds and from.user != to.user {
-    Ledger.store(owner: :user(from.user)) called and Ledger.store(owner: :user(to.user)) called
-  }
-
-  claim if succeeds and from.group != to.group {
-    Ledger.store(owner: :group(from.group)) called and Ledger.store(owner: :group(to.group)) called
-  }
+  claim @is_fair_after(old self, now)
 
   user_move = @plan_move(:user(from.user), :user(to.user), amount, now)
   group_move = @plan_move(:group(from.group), :group(to.group), amount, now)
@@ -226,6 +247,11 @@ fn Ledger.released(self, owner: Owner, amount: Usage) -> Account fails NotCharge
 }
 
 fn Ledger.store(edit self, owner: Owner, updated: Account) {
+  claim @account(owner) == updated and @grace == old @grace
+  claim every other: Owner {
+    other == owner or @account(other) == (old self).account(other)
+  }
+
   match owner {
     :user(id) => store_in(edit @users, id, updated)
     :group(id) => store_in(edit @groups, id, updated)
@@ -246,4 +272,20 @@ pub spec fn Ledger.allows(self, owners: Owners, amount: Usage, now: Moment) -> B
 
 pub spec fn Ledger.allows_move(self, from: Owner, to: Owner, amount: Usage, now: Moment) -> Bool {
   from == to or (@account(from).covers(amount) and @account(to).allows(amount, @grace, now))
+}
+
+// What stops both owners from growing by `amount`, if anything. The user's reason comes first.
+pub spec fn Ledger.refusal(self, owners: Owners, amount: Usage, now: Moment) -> Refused? {
+  @account(:user(owners.user)).refusal(:user(owners.user), amount, @grace, now)
+    else @account(:group(owners.group)).refusal(:group(owners.group), amount, @grace, now)
+}
+
+// Whether nobody has grown past a hard limit, or on time that they don't have, or has had a
+// deadline moved. It's worded without the rules that decide a refusal, so that it can't share their
+// mistakes.
+pub spec fn Ledger.is_fair_after(self, before: Ledger, now: Moment) -> Bool {
+  every owner: Owner {
+    @account(owner).blocks.is_fair_after(before.account(owner).blocks, now)
+      and @account(owner).files.is_fair_after(before.account(owner).files, now)
+  }
 }

@@ -61,9 +61,8 @@ pub fn Account.is_blank(self) -> Bool { @usage() == Usage {} and @limits() == Li
 pub fn Account.charged(self, owner: Owner, amount: Usage, grace: Grace, now: Moment) -> Account
     fails Refused {
   claim succeeds == @allows(amount, grace, now)
-  claim if succeeds {
-    result.usage().is_sum_of(@usage(), amount) and result.limits() == @limits()
-  }
+  claim if fails refused { @refusal(owner, amount, grace, now) == refused }
+  claim if succeeds { result.has_gained(self, amount, grace, now) }
 
   if @blocks.refusal(amount.blocks, grace.blocks, now) is some(reason) {
     fail Refused { owner, resource: :blocks, reason }
@@ -82,9 +81,7 @@ pub fn Account.charged(self, owner: Owner, amount: Usage, grace: Grace, now: Mom
 // Returns the account with `amount` taken off.
 pub fn Account.released(self, owner: Owner, amount: Usage) -> Account fails NotCharged {
   claim succeeds == @covers(amount)
-  claim if succeeds {
-    @usage().is_sum_of(result.usage(), amount) and result.limits() == @limits()
-  }
+  claim if succeeds { result.has_lost(self, amount) }
 
   if amount.blocks > @blocks.used or amount.files > @files.used { fail NotCharged { owner } }
 
@@ -97,6 +94,7 @@ pub fn Account.released(self, owner: Owner, amount: Usage) -> Account fails NotC
 // Returns the account with another usage and limits, whether or not they allow that usage.
 pub fn Account.updated(self, usage: Usage, limits: Limits, grace: Grace, now: Moment) -> Account {
   claim result.usage() == usage and result.limits() == limits
+  claim result.keeps_time(self, grace, now)
 
   Account {
     blocks: @blocks.updated(usage.blocks, limits.blocks, grace.blocks, now),
@@ -107,6 +105,53 @@ pub fn Account.updated(self, usage: Usage, limits: Limits, grace: Grace, now: Mo
 pub spec fn Account.allows(self, amount: Usage, grace: Grace, now: Moment) -> Bool {
   @blocks.refusal(amount.blocks, grace.blocks, now) is none
     and @files.refusal(amount.files, grace.files, now) is none
+}
+
+// Blocks are checked before files.
+pub spec fn Account.refusal(
+  self,
+  owner: Owner,
+  amount: Usage,
+  grace: Grace,
+  now: Moment,
+) -> Refused? {
+  if @blocks.refusal(amount.blocks, grace.blocks, now) is some(reason) {
+    Refused { owner, resource: :blocks, reason }
+  } else if @files.refusal(amount.files, grace.files, now) is some(reason) {
+    Refused { owner, resource: :files, reason }
+  } else {
+    none
+  }
+}
+
+// Whether this is an earlier account with exactly `amount` more, and the same limits.
+pub spec fn Account.has_gained(
+  self,
+  before: Account,
+  amount: Usage,
+  grace: Grace,
+  now: Moment,
+) -> Bool {
+  @usage().is_sum_of(before.usage(), amount)
+    and @limits() == before.limits()
+    and @keeps_time(before, grace, now)
+}
+
+// Whether this is an earlier account with exactly `amount` less, the same limits and no new
+// deadline.
+pub spec fn Account.has_lost(self, before: Account, amount: Usage) -> Bool {
+  before.usage().is_sum_of(@usage(), amount)
+    and @limits() == before.limits()
+    and (@blocks.deadline is none or @blocks.deadline == before.blocks.deadline)
+    and (@files.deadline is none or @files.deadline == before.files.deadline)
+}
+
+// Whether each deadline is the one that was running, or else a whole grace period from now. Meter's
+// own claim says when there is one.
+pub spec fn Account.keeps_time(self, before: Account, grace: Grace, now: Moment) -> Bool {
+  (@blocks.deadline is none or @blocks.deadline == (before.blocks.deadline else now + grace.blocks))
+    and (@files.deadline is none
+      or @files.deadline == (before.files.deadline else now + grace.files))
 }
 
 pub spec fn Account.covers(self, amount: Usage) -> Bool {

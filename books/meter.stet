@@ -98,3 +98,13 @@ internal fn Meter.subtract(edit self, amount: Size) {
 }
 
 fn is_over(count: Int, limit: Size?) -> Bool { limit is some(most) and count > most }
+
+// Whether a change has kept to the limits, and has neither changed them nor moved a deadline.
+pub spec fn Meter.is_fair_after(self, before: Meter, now: Moment) -> Bool {
+  within_hard = @limit.hard is none or (@limit.hard is some(hard) and @used <= hard)
+  within_soft = @limit.soft is none or (@limit.soft is some(soft) and @used <= soft)
+  has_time = @deadline is some(deadline) and now < deadline
+  @limit == before.limit
+    and (@used <= before.used or (within_hard and (within_soft or has_time)))
+    and (within_soft or before.deadline is none or @deadline == before.deadline)
+}
