@@ -32,6 +32,7 @@ pub type Damaged = image.Damaged
 
 pub type Ledger { users: Tree<Account>, groups: Tree<Account>, pub readonly grace: Grace }
   claim @users.is_valid() and @groups.is_valid()
+  claim has_no_blanks(@users) and has_no_blanks(@groups)
   claim every pub method except [set_grace] { @grace == old @grace }
 
 pub fn Ledger.new(grace: Grace = Grace {}) -> Ledger {
@@ -54,6 +55,15 @@ pub fn Ledger.account(self, owner: Owner) -> Account {
 
 // Lists the accounts that have any usage or limits: users and then groups, in order of id.
 pub fn Ledger.accounts(self) -> List<(Owner, Account)> {
+  claim every entry in result { entry.1 == @account(entry.0) and not entry.1.is_blank() }
+  claim every owner: Owner {
+    @account(owner).is_blank() or result.any(entry => entry.0 == owner)
+  }
+
+  claim every j in 0..result.size {
+    every i in 0..j { result[i].0 != result[j].0 }
+  }
+
   @users.sorted().map(leaf => (Owner.user(leaf.id), leaf.value))
     + @groups.sorted().map(leaf => (Owner.group(leaf.id), leaf.value))
 }
@@ -191,8 +201,18 @@ pub data Mismatch { owner: Owner, recorded: Usage, counted: Usage }
 
 // Compares the books with a count of every file. The result is empty if they agree.
 pub fn Ledger.audit(self, count: Tally) -> List<Mismatch> {
+  claim @lists_mismatches(count, result)
+
   var mismatches = List<Mismatch>()
-  for (owner, current) in @accounts() {
+  recorded = @accounts()
+  for done, (owner, current) in recorded {
+    invariant @are_mismatches(count, mismatches)
+    invariant every each in mismatches {
+      any i in 0..done { recorded[i].0 == each.owner }
+    }
+
+    invariant every i in 0..done { @agrees_or_is_listed(recorded[i].0, count, mismatches) }
+
     counted = count.usage(owner)
     if current.usage() != counted {
       mismatches.push(Mismatch { owner, recorded: current.usage(), counted })
@@ -200,6 +220,16 @@ pub fn Ledger.audit(self, count: Tally) -> List<Mismatch> {
   }
 
   for owner, counted in count.totals {
+    invariant @are_mismatches(count, mismatches)
+    invariant every each in mismatches {
+      not (@account(each.owner).is_blank() and _rest.has(each.owner))
+    }
+
+    invariant every other: Owner {
+      (@account(other).is_blank() and _rest.has(other))
+        or @agrees_or_is_listed(other, count, mismatches)
+    }
+
     if @account(owner).is_blank() and counted != Usage {} {
       mismatches.push(Mismatch { owner, recorded: Usage {}, counted })
     }
@@ -211,8 +241,28 @@ pub fn Ledger.audit(self, count: Tally) -> List<Mismatch> {
 // Makes the books agree with a count of every file, whatever the limits, and returns what was
 // wrong. An owner who turns out to be over a soft limit gets their grace from now.
 pub fn Ledger.repair(edit self, count: Tally, now: Moment) -> List<Mismatch> {
+  claim (old self).lists_mismatches(count, result)
+  claim every owner: Owner {
+    before = (old self).account(owner)
+    @account(owner).usage() == count.usage(owner)
+      and @account(owner).limits() == before.limits()
+      and @account(owner).keeps_time(before, @grace, now)
+  }
+
   mismatches = @audit(count)
-  for mismatch in mismatches {
+  for done, mismatch in mismatches {
+    invariant @grace == old @grace
+    invariant every owner: Owner {
+      before = (old self).account(owner)
+      if mismatches[..done].any(each => each.owner == owner) {
+        @account(owner).usage() == count.usage(owner)
+          and @account(owner).limits() == before.limits()
+          and @account(owner).keeps_time(before, @grace, now)
+      } else {
+        @account(owner) == before
+      }
+    }
+
     current = @account(mismatch.owner)
     @store(mismatch.owner, current.updated(mismatch.counted, current.limits(), @grace, now))
   }
@@ -287,5 +337,37 @@ pub spec fn Ledger.is_fair_after(self, before: Ledger, now: Moment) -> Bool {
   every owner: Owner {
     @account(owner).blocks.is_fair_after(before.account(owner).blocks, now)
       and @account(owner).files.is_fair_after(before.account(owner).files, now)
+  }
+}
+
+// Whether a list has each owner whose usage differs from a count, once, with both figures.
+pub spec fn Ledger.lists_mismatches(self, count: Tally, mismatches: [Mismatch]) -> Bool {
+  @are_mismatches(count, mismatches)
+    and every owner: Owner { @agrees_or_is_listed(owner, count, mismatches) }
+}
+
+spec fn Ledger.are_mismatches(self, count: Tally, mismatches: [Mismatch]) -> Bool {
+  every j, each in mismatches {
+    each.recorded == @account(each.owner).usage()
+      and each.counted == count.usage(each.owner)
+      and each.recorded != each.counted
+      and every i in 0..j { mismatches[i].owner != each.owner }
+  }
+}
+
+spec fn Ledger.agrees_or_is_listed(
+  self,
+  owner: Owner,
+  count: Tally,
+  mismatches: [Mismatch],
+) -> Bool {
+  @account(owner).usage() == count.usage(owner) or mismatches.any(each => each.owner == owner)
+}
+
+spec fn has_no_blanks(accounts: Tree<Account>) -> Bool {
+  require accounts.is_valid()
+
+  every id: u32 {
+    if accounts.get(id) is some(stored) { not stored.is_blank() }
   }
 }

@@ -151,6 +151,18 @@ test "an audit finds wrong, surplus and missing records, and a repair mends them
   expect ledger.account(:group(100)).blocks.deadline == start + 2h
 }
 
+test "an audit notices a difference in blocks alone, or in files alone" {
+  counted = each(Usage { ..one_file, blocks: 7 }, Usage { ..one_file, files: 2 })
+  var ledger = Ledger(), count = Tally()
+  ledger.charge(ann, one_file, start)
+  count.add(ann, counted)
+  expect ledger.repair(count, start) == [Owner.user(1000), :group(100)].map(owner => {
+    Mismatch { owner, recorded: one_file, counted }
+  })
+
+  expect ledger.account(:user(1000)).usage() == counted
+}
+
 test "neither the books nor a count can overflow" {
   var ledger = Ledger(), count = Tally()
   ledger.charge(ann, blocks(meter.max_count), start)

@@ -315,6 +315,13 @@ fn Tree.set_link(edit self, place: Place, link: Link) {
 
 // Returns a copy of the leaves, in order of id.
 pub fn Tree.sorted(self) -> List<Leaf<T>> {
+  proved require @is_valid()
+  claim every leaf in result { identical(@get(leaf.id), some(leaf.value)) }
+  claim every id: u32 { @get(id) is none or result.any(leaf => leaf.id == id) }
+  claim every j in 0..result.size {
+    every i in 0..j { result[i].id < result[j].id }
+  }
+
   var order = List.filled_by(@leaves.size, index => (@leaves[index].id, u32(index)))
   order.sort_by_int(((id, _)) => Int(id))
   order.map(((_, index)) => @leaves[index])
