@@ -46,6 +46,7 @@ pub fn Ledger.new(grace: Grace = Grace {}) -> Ledger {
 pub fn Ledger.account(self, owner: Owner) -> Account {
   claim never panics
   claim terminates
+  claim Tree.get.calls.size == 1
 
   match owner {
     :user(id) => @users.get(id) else Account {}
@@ -94,7 +95,8 @@ pub fn Ledger.set_grace(edit self, grace: Grace) {
 pub fn Ledger.check(self, owners: Owners, amount: Usage, now: Moment) fails Refused {
   claim succeeds == @allows(owners, amount, now)
   claim if fails refused { @refusal(owners, amount, now) == refused }
-  claim Ledger.account.calls.size <= 2
+  claim Ledger.account.calls.size <= 2 and Tree.link_at.calls.size <= 16
+  claim never panics
   claim terminates
   claim never allocates
 

@@ -39,6 +39,8 @@ pub fn Tree.get(self, id: u32) -> T? {
     if leaf.id == id { identical(result, some(leaf.value)) }
   }
 
+  claim Tree.find.calls.size == 1
+
   @leaves[try @find(id)].value
 }
 
@@ -48,6 +50,12 @@ fn Tree.find(self, id: u32) -> u32? {
   claim if result is some(index) { index < @leaves.size and @leaves[index].id == id }
   claim every index, leaf in @leaves {
     if leaf.id == id { result == index }
+  }
+
+  // It follows at most eight links, and that's how it comes by its answer.
+  claim Tree.link_at.calls.size <= digit_count
+  claim if result is some(index) {
+    @root == :leaf(index) or (last Tree<T>.link_at returned link and link == :leaf(index))
   }
 
   proof @link_fits(:root)
@@ -61,6 +69,9 @@ fn Tree.find(self, id: u32) -> u32? {
     invariant every leaf in @leaves {
       if leaf.id == id { @covers(link, id, 0) }
     }
+
+    invariant Tree.link_at.calls.size <= passed
+    invariant link == @root or (last Tree<T>.link_at returned latest and latest == link)
 
     :branch(index, position) = link else break
     place = Place.child(index, digit_at(id, position))
