@@ -102,8 +102,7 @@ pub fn FileSystem.write(edit self, id: FileId, offset: Size, bytes: [u8], now: M
   file.size = max(file.size, end)
   each_piece(block_size, offset, bytes.size, piece => {
     block = file.map.find_or_allocate(edit @device, piece.index)
-    @device.contents(block)[piece.in_block..][..piece.size]
-      .copy_from(bytes[piece.in_buffer..][..piece.size])
+    @device.write(block, piece.in_block, bytes[piece.in_buffer..][..piece.size])
   })
 }
 
@@ -146,7 +145,7 @@ pub fn FileSystem.truncate(edit self, id: FileId, size: Size) fails Problem {
 
     // Otherwise the rest of the last block would show again if the file grew.
     last = file.map.find(@device, size / block_size)
-    if last != no_block { @device.contents(last)[size % block_size..].fill(0) }
+    if last != no_block { @device.clear(last, size % block_size) }
   }
 
   file.size = size

@@ -59,7 +59,7 @@ test "a cut keeps the earlier blocks, and frees the rest with their pointer bloc
 test "a block that's reused shows nothing of what it held" {
   var device = Disk(1, 16)
   block = device.allocate()
-  device.contents(block).fill('s')
+  device.write(block, 0, [u8('s'); 16])
   device.free(block)
   expect device.allocate() == block and device.contents(block).all(byte => byte == 0)
 }
