@@ -3,7 +3,10 @@
 // pointer block exists only while there's data below it.
 //
 // An index is a block's position in the file. A data block has height 0.
-import ./disk { Disk, no_block }
+
+part spots
+
+import ./disk { BlockSize, Disk, no_block, pointer_size }
 
 const direct_count = 12
 const max_height = 3
@@ -16,20 +19,37 @@ pub type BlockMap { roots: [u32; root_count] }
 // The root that a data block is under, and its position among the data blocks there.
 data Route { root: Size, height: Height, offset: Size }
 
-pub fn BlockMap.new() -> BlockMap { BlockMap { roots: [no_block; root_count] } }
+pub fn BlockMap.new() -> BlockMap {
+  claim result.is_empty()
+
+  BlockMap { roots: [no_block; root_count] }
+}
 
 // The most data blocks that a file can have.
 pub fn max_blocks(device: Disk) -> Size {
-  direct_count + span(device, 1) + span(device, 2) + span(device, 3)
+  direct_count
+    + span(device.block_size, 1)
+    + span(device.block_size, 2)
+    + span(device.block_size, 3)
 }
 
 // Returns the data block at an index, or no_block in a hole.
 pub fn BlockMap.find(self, device: Disk, index: Size) -> u32 {
-  route = route_to(device, index)
+  proved require @on(device).is_sound()
+  claim result == @on(device).at(data_spot(device.block_size, index))
+
+  route = route_to(device.block_size, index)
   var block = @roots[route.root]
   for height in reverse 0..route.height {
-    if block == no_block { break }
-    block = device.pointer(block, slot_for(device, route.offset, height))
+    invariant block == @on(device).at(route.spot(device.block_size, height))
+
+    proof @on(device).sound_at(
+      route.spot(device.block_size, height + 1),
+      route.spot(device.block_size, height + 1),
+    )
+    if block != no_block {
+      block = device.pointer(block, slot_for(device.block_size, route.offset, height))
+    }
   }
 
   block
@@ -37,15 +57,34 @@ pub fn BlockMap.find(self, device: Disk, index: Size) -> u32 {
 
 // Returns the data block at an index, after allocating it and its pointer blocks if need be.
 pub fn BlockMap.find_or_allocate(edit self, edit device: Disk, index: Size) -> u32 {
-  route = route_to(device, index)
-  if @roots[route.root] == no_block { @roots[route.root] = device.allocate() }
+  spec before = (old self).on(old device)
+  proved require before.is_sound()
+  claim @on(device).follows(before)
+  claim result != no_block and result == @on(device).at(data_spot(device.block_size, index))
+
+  route = route_to(device.block_size, index)
+  if @roots[route.root] == no_block {
+    @roots[route.root] = device.allocate()
+    proof @on(device).relinked(before, :root(route.root), @roots[route.root])
+  }
+
   var block = @roots[route.root]
   for height in reverse 0..route.height {
-    slot = slot_for(device, route.offset, height)
+    invariant @on(device).follows(before)
+    invariant block != no_block and block == @on(device).at(route.spot(device.block_size, height))
+
+    spec earlier = @on(device)
+    proof earlier.sound_at(
+      route.spot(device.block_size, height + 1),
+      route.spot(device.block_size, height + 1),
+    )
+    slot = slot_for(device.block_size, route.offset, height)
     var child = device.pointer(block, slot)
+    prove child == earlier.at(route.spot(device.block_size, height))
     if child == no_block {
       child = device.allocate()
       device.set_pointer(block, slot, child)
+      proof @on(device).relinked(earlier, route.spot(device.block_size, height), child)
     }
 
     block = child
@@ -56,16 +95,24 @@ pub fn BlockMap.find_or_allocate(edit self, edit device: Disk, index: Size) -> u
 
 // Returns how many blocks, of data and of pointers, it would take to fill the indexes first..end.
 pub fn BlockMap.missing(self, device: Disk, first: Size, end: Size) -> Size {
+  proved require @on(device).is_sound()
+
   var total: Size = 0
   for index in first..end {
-    route = route_to(device, index)
+    route = route_to(device.block_size, index)
     var block = @roots[route.root]
     for height in reverse 0..route.height + 1 {
+      invariant height == 0 or block == @on(device).at(route.spot(device.block_size, height - 1))
+
+      proof @on(device)
+        .sound_at(route.spot(device.block_size, height), route.spot(device.block_size, height))
       if block == no_block {
         // Neighbors share their pointer blocks, so each is counted at the first index below it.
-        if index == first or route.offset & (span(device, height) - 1) == 0 { total += 1 }
+        if index == first or route.offset & (span(device.block_size, height) - 1) == 0 {
+          total += 1
+        }
       } else if height > 0 {
-        block = device.pointer(block, slot_for(device, route.offset, height - 1))
+        block = device.pointer(block, slot_for(device.block_size, route.offset, height - 1))
       }
     }
   }
@@ -76,74 +123,174 @@ pub fn BlockMap.missing(self, device: Disk, first: Size, end: Size) -> Size {
 // Frees the data from an index on, and any pointer block that's left empty. Returns how many blocks
 // that was.
 pub fn BlockMap.cut(edit self, edit device: Disk, from: Size) -> Size {
+  spec before = (old self).on(old device)
+  proved require before.is_sound()
+  claim @on(device).follows(before) and result == before.held() - @on(device).held()
+  claim if from == 0 { @is_empty() }
+
   free_before = device.free_count
   var start = 0
   for root in 0..root_count {
-    @roots[root] = cut_below(edit device, @roots[root], height_of(root), from - start)
-    start += span(device, height_of(root))
+    invariant @on(device).follows(before) and start >= 0
+    invariant if from == 0 {
+      every done in 0..root { @roots[done] == no_block }
+    }
+
+    block = @roots[root]
+    if block != no_block
+        and not @cut_below(
+          edit device,
+          block,
+          height_of(root),
+          from - start,
+          proof_only(:root(root)),
+        ) {
+      spec earlier = @on(device)
+      proof earlier.sound_at(:root(root), :root(root))
+      @roots[root] = no_block
+      device.free(block)
+      proof @on(device).relinked(earlier, :root(root), block)
+    }
+
+    start += span(device.block_size, height_of(root))
   }
 
   device.free_count - free_before
 }
 
-// Frees all but the first `kept` indexes below a block. Returns the block, or no_block if it's
-// gone.
-fn cut_below(edit device: Disk, block: u32, height: Height, kept: Int) -> u32 {
-  decreases height
-
-  if block == no_block or kept >= span(device, height) { return block }
-  if height > 0 {
-    var is_needed = false
-    for slot in 0..device.pointers_per_block() {
-      child = device.pointer(block, slot)
-      if child == no_block { continue }
-
-      // allow(deep-input): the height is at most three.
-      if cut_below(edit device, child, height - 1, kept - slot * span(device, height - 1))
-          == no_block {
-        device.set_pointer(block, slot, no_block)
-      } else {
-        is_needed = true
-      }
-    }
-
-    if is_needed { return block }
+// Frees the blocks below a block, apart from those that its first `kept` indexes need. Returns
+// whether they need that block too.
+fn BlockMap.cut_below(
+  self,
+  edit device: Disk,
+  block: u32,
+  height: Height,
+  kept: Int,
+  spot: ProofOnly<Spot>,
+) -> Bool {
+  spec before = @on(old device)
+  proved require before.is_sound()
+    and block != no_block
+    and block == before.at(spot)
+    and height == spot.height()
+  claim @on(device).follows(before)
+  claim every other: Spot {
+    other.height() < height or @on(device).at(other) == before.at(other)
   }
 
-  device.free(block)
-  no_block
+  claim result
+    or height == 0
+    or every slot in 0..device.pointers_per_block() { device.pointer_in(block, slot) == no_block }
+  claim if kept <= 0 { not result }
+  decreases height
+
+  if kept >= span(device.block_size, height) { return true }
+  if height == 0 { return false }
+  var is_needed = false
+  for slot in 0..device.pointers_per_block() {
+    invariant @on(device).follows(before)
+    invariant every other: Spot {
+      other.height() < height or @on(device).at(other) == before.at(other)
+    }
+
+    invariant is_needed or every done in 0..slot { device.pointer_in(block, done) == no_block }
+    invariant if kept <= 0 { not is_needed }
+
+    proof @on(device).sound_at(spot, spot)
+    child = device.pointer(block, slot)
+    if child == no_block { continue }
+
+    spec whole = @on(device)
+    prove child == whole.at(:under(spot, slot))
+    child_kept = kept - slot * span(device.block_size, height - 1)
+
+    // allow(deep-input): the height is at most three.
+    if @cut_below(edit device, child, height - 1, child_kept, proof_only(:under(spot, slot))) {
+      is_needed = true
+    } else {
+      spec earlier = @on(device)
+      prove every done in 0..slot {
+        device.pointer_in(block, done) == whole.device.pointer_in(block, done)
+      } by {
+        prove earlier.at(:under(spot, done)) == whole.at(:under(spot, done))
+        unfold earlier.at(:under(spot, done))
+        unfold whole.at(:under(spot, done))
+      }
+
+      prove earlier.at(:under(spot, slot)) == child and earlier.at(spot) == block
+      proof earlier.sound_at(spot, :under(spot, slot))
+      proof earlier.sound_at(:under(spot, slot), spot)
+      prove child != block
+      device.set_pointer(block, slot, no_block)
+      device.free(child)
+      proof @on(device).relinked(earlier, :under(spot, slot), child)
+    }
+  }
+
+  is_needed
 }
 
 // Counts the blocks of data and of pointers, by following every pointer on the disk.
 pub fn BlockMap.count(self, device: Disk) -> Size {
+  proved require @on(device).is_sound()
+  claim result == @on(device).held()
+
   var total: Size = 0
-  for root, block in @roots { total += count_below(device, block, height_of(root)) }
-  total
-}
+  for root, block in @roots {
+    invariant total
+      == range_list(0, root).sum(done => @on(device).held_at(:root(done), Spot.root(done).height()))
 
-fn count_below(device: Disk, block: u32, height: Height) -> Size {
-  decreases height
-
-  if block == no_block { return 0 }
-  if height == 0 { return 1 }
-  var total: Size = 1
-  for slot in 0..device.pointers_per_block() {
-    // allow(deep-input): the height is at most three.
-    total += count_below(device, device.pointer(block, slot), height - 1)
+    total += @count_below(device, block, height_of(root), proof_only(:root(root)))
   }
 
   total
 }
 
-fn route_to(device: Disk, index: Size) -> Route {
+fn BlockMap.count_below(
+  self,
+  device: Disk,
+  block: u32,
+  height: Height,
+  spot: ProofOnly<Spot>,
+) -> Size {
+  spec view = @on(device)
+  proved require view.is_sound() and block == view.at(spot) and height == spot.height()
+  claim result == view.held_at(spot, height)
+  decreases height
+
+  proof unfold view.held_at(spot, height)
+  proof view.sound_at(spot, spot)
+  if block == no_block { return 0 }
+  if height == 0 { return 1 }
+  var total: Size = 1
+  for slot in 0..device.pointers_per_block() {
+    invariant total
+      == 1 + range_list(0, slot).sum(done => view.held_at(:under(spot, done), height - 1))
+
+    // allow(deep-input): the height is at most three.
+    total += @count_below(
+      device,
+      device.pointer(block, slot),
+      height - 1,
+      proof_only(:under(spot, slot)),
+    )
+  }
+
+  total
+}
+
+fn route_to(block_size: BlockSize, index: Size) -> Route {
+  claim result == route_of(block_size, index)
+  claim result.root < root_count and result.height == Spot.root(result.root).height()
+
   if index < direct_count { return Route { root: index, height: 0, offset: 0 } }
   var offset = index - direct_count
   for height in 1..=max_height {
-    if offset < span(device, height) {
+    if offset < span(block_size, height) {
       return Route { root: direct_count + height - 1, height, offset }
     }
 
-    offset -= span(device, height)
+    offset -= span(block_size, height)
   }
 
   panic("callers keep an index below max_blocks")
@@ -154,11 +301,17 @@ fn height_of(root: Size) -> Height {
 }
 
 // The number of indexes below a block of this height.
-fn span(device: Disk, height: Height) -> Size { 1 << (height * slot_bits(device)) }
+fn span(block_size: BlockSize, height: Height) -> Size {
+  claim result >= 1
 
-// Which of a pointer block's slots leads toward an offset, if its children have this height.
-fn slot_for(device: Disk, offset: Size, child_height: Height) -> Size {
-  (offset >> (child_height * slot_bits(device))) & (device.pointers_per_block() - 1)
+  1 << (height * slot_bits(block_size))
 }
 
-fn slot_bits(device: Disk) -> Int { u64(device.pointers_per_block()).trailing_zeros() }
+// Which of a pointer block's slots leads toward an offset, if its children have this height.
+fn slot_for(block_size: BlockSize, offset: Size, child_height: Height) -> Size {
+  claim result < block_size / pointer_size
+
+  (offset >> (child_height * slot_bits(block_size))) & ((block_size / pointer_size) - 1)
+}
+
+fn slot_bits(block_size: BlockSize) -> Int { u64(block_size / pointer_size).trailing_zeros() }
