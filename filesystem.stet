@@ -6,7 +6,7 @@ pub module
 
 import ./quota { Grace, Ledger, Limits, Mismatch, NotCharged, Owner, Owners, Refused, Tally, Usage }
 import ./storage/block_map { BlockMap }
-import ./storage/disk { Disk, no_block }
+import ./storage/disk { Disk }
 
 pub type BlockSize = disk.BlockSize
 
@@ -100,10 +100,7 @@ pub fn FileSystem.write(edit self, id: FileId, offset: Size, bytes: [u8], now: M
 
   file.blocks += needed
   file.size = max(file.size, end)
-  each_piece(block_size, offset, bytes.size, piece => {
-    block = file.map.find_or_allocate(edit @device, piece.index)
-    @device.write(block, piece.in_block, bytes[piece.in_buffer..][..piece.size])
-  })
+  file.map.write(edit @device, offset, bytes)
 }
 
 // Fills the buffer from an offset, and returns how many bytes there were before the end of the
@@ -113,16 +110,7 @@ pub fn FileSystem.read(self, id: FileId, offset: Size, edit buffer: [u8]) -> Siz
   if offset >= file.size { return 0 }
 
   size = min(buffer.size, file.size - offset)
-  each_piece(@device.block_size, offset, size, piece => {
-    block = file.map.find(@device, piece.index)
-    edit target = buffer[piece.in_buffer..][..piece.size]
-    if block == no_block {
-      target.fill(0)
-    } else {
-      target.copy_from(@device.contents(block)[piece.in_block..][..piece.size])
-    }
-  })
-
+  file.map.read(@device, offset, edit buffer[..size])
   size
 }
 
@@ -138,14 +126,12 @@ pub fn FileSystem.truncate(edit self, id: FileId, size: Size) fails Problem {
   if size > max_size { fail Problem.file_too_large }
 
   if size < file.size {
-    block_size = @device.block_size
-    freed = file.map.cut(edit @device, size.ceil_div(block_size))
+    freed = file.map.cut(edit @device, size.ceil_div(@device.block_size))
     file.blocks -= freed
     release(edit @ledger, file.owners, Usage { blocks: freed })
 
     // Otherwise the rest of the last block would show again if the file grew.
-    last = file.map.find(@device, size / block_size)
-    if last != no_block { @device.clear(last, size % block_size) }
+    file.map.clear_rest_of_block(edit @device, size)
   }
 
   file.size = size
@@ -215,16 +201,3 @@ fn release(edit ledger: Ledger, owners: Owners, amount: Usage) {
 }
 
 fn books_are_wrong() -> never { panic("a file's owners weren't charged for it") }
-
-// The part of a read or a write that falls in one block.
-data Piece { index: Size, in_block: Size, in_buffer: Size, size: Size }
-
-fn each_piece(block_size: BlockSize, offset: Size, total: Size, visit: fn(Piece)) {
-  var done = 0
-  while done < total {
-    in_block = (offset + done) % block_size
-    size = min(block_size - in_block, total - done)
-    visit(Piece { index: (offset + done) / block_size, in_block, in_buffer: done, size })
-    done += size
-  }
-}

@@ -118,7 +118,7 @@ test "a file's pointer blocks go with it to its new owners, or it stays where it
 test "an audit sees a block that was never charged" {
   var fs = FileSystem(100)
   id = fs.create(ann, start)
-  _ = fs.files[id].map.find_or_allocate(edit fs.device, 12)
+  fs.files[id].map.write(edit fs.device, 12 * 1024, "x")
   expect fs.audit() == [Owner.user(1000), :group(100)].map(owner => {
     Mismatch { owner, recorded: Usage { files: 1 }, counted: Usage { blocks: 2, files: 1 } }
   })

@@ -4,7 +4,7 @@
 //
 // An index is a block's position in the file. A data block has height 0.
 
-part spots
+part contents, paths, spots
 
 import ./disk { BlockSize, Disk, no_block, pointer_size }
 
@@ -14,10 +14,13 @@ const root_count = direct_count + max_height
 
 type Height = Int where 0 <= it <= max_height
 
+// A pointer block has 2^SlotBits slots.
+type SlotBits = Int where 2 <= it <= 13
+
 pub type BlockMap { roots: [u32; root_count] }
 
 // The root that a data block is under, and its position among the data blocks there.
-data Route { root: Size, height: Height, offset: Size }
+data Route { root: Size, height: Height, offset: Size, slot_bits: SlotBits }
 
 pub fn BlockMap.new() -> BlockMap {
   claim result.is_empty()
@@ -34,33 +37,30 @@ pub fn max_blocks(device: Disk) -> Size {
 }
 
 // Returns the data block at an index, or no_block in a hole.
-pub fn BlockMap.find(self, device: Disk, index: Size) -> u32 {
+fn BlockMap.find(self, device: Disk, index: Size) -> u32 {
   proved require @on(device).is_sound()
-  claim result == @on(device).at(data_spot(device.block_size, index))
+  claim result == @on(device).at(route_of(device.block_size, index).spot(0))
+  claim route_of(device.block_size, index).is_valid()
 
   route = route_to(device.block_size, index)
   var block = @roots[route.root]
   for height in reverse 0..route.height {
-    invariant block == @on(device).at(route.spot(device.block_size, height))
+    invariant block == @on(device).at(route.spot(height))
 
-    proof @on(device).sound_at(
-      route.spot(device.block_size, height + 1),
-      route.spot(device.block_size, height + 1),
-    )
-    if block != no_block {
-      block = device.pointer(block, slot_for(device.block_size, route.offset, height))
-    }
+    if block != no_block { block = device.pointer(block, route.slot(height)) }
   }
 
   block
 }
 
 // Returns the data block at an index, after allocating it and its pointer blocks if need be.
-pub fn BlockMap.find_or_allocate(edit self, edit device: Disk, index: Size) -> u32 {
+fn BlockMap.find_or_allocate(edit self, edit device: Disk, index: Size) -> u32 {
   spec before = (old self).on(old device)
+  spec path = route_of(old device.block_size, index)
   proved require before.is_sound()
   claim @on(device).follows(before)
-  claim result != no_block and result == @on(device).at(data_spot(device.block_size, index))
+  claim result != no_block and result == @on(device).at(path.spot(0))
+  claim @on(device).has_filled(before, path, 0)
 
   route = route_to(device.block_size, index)
   if @roots[route.root] == no_block {
@@ -70,21 +70,16 @@ pub fn BlockMap.find_or_allocate(edit self, edit device: Disk, index: Size) -> u
 
   var block = @roots[route.root]
   for height in reverse 0..route.height {
-    invariant @on(device).follows(before)
-    invariant block != no_block and block == @on(device).at(route.spot(device.block_size, height))
+    invariant @on(device).follows(before) and @on(device).has_filled(before, route, height)
+    invariant block != no_block and block == @on(device).at(route.spot(height))
 
     spec earlier = @on(device)
-    proof earlier.sound_at(
-      route.spot(device.block_size, height + 1),
-      route.spot(device.block_size, height + 1),
-    )
-    slot = slot_for(device.block_size, route.offset, height)
-    var child = device.pointer(block, slot)
-    prove child == earlier.at(route.spot(device.block_size, height))
+    var child = device.pointer(block, route.slot(height))
+    prove child == earlier.at(route.spot(height))
     if child == no_block {
       child = device.allocate()
-      device.set_pointer(block, slot, child)
-      proof @on(device).relinked(earlier, route.spot(device.block_size, height), child)
+      device.set_pointer(block, route.slot(height), child)
+      proof @on(device).relinked(earlier, route.spot(height), child)
     }
 
     block = child
@@ -95,24 +90,26 @@ pub fn BlockMap.find_or_allocate(edit self, edit device: Disk, index: Size) -> u
 
 // Returns how many blocks, of data and of pointers, it would take to fill the indexes first..end.
 pub fn BlockMap.missing(self, device: Disk, first: Size, end: Size) -> Size {
-  proved require @on(device).is_sound()
+  spec view = @on(device)
+  proved require view.is_sound()
+  claim result == view.lacks(first, end)
 
   var total: Size = 0
   for index in first..end {
+    invariant total == view.lacks(first, index)
+
     route = route_to(device.block_size, index)
     var block = @roots[route.root]
     for height in reverse 0..route.height + 1 {
-      invariant height == 0 or block == @on(device).at(route.spot(device.block_size, height - 1))
+      invariant height == 0 or block == view.at(route.spot(height - 1))
+      invariant total == view.lacks(first, index) + view.first_lacks(first, index, height)
 
-      proof @on(device)
-        .sound_at(route.spot(device.block_size, height), route.spot(device.block_size, height))
+      proof neighbors_share(device.block_size, first, index, height)
       if block == no_block {
         // Neighbors share their pointer blocks, so each is counted at the first index below it.
-        if index == first or route.offset & (span(device.block_size, height) - 1) == 0 {
-          total += 1
-        }
+        if index == first or route.starts_block(height) { total += 1 }
       } else if height > 0 {
-        block = device.pointer(block, slot_for(device.block_size, route.offset, height - 1))
+        block = device.pointer(block, route.slot(height - 1))
       }
     }
   }
@@ -280,20 +277,36 @@ fn BlockMap.count_below(
 }
 
 fn route_to(block_size: BlockSize, index: Size) -> Route {
-  claim result == route_of(block_size, index)
-  claim result.root < root_count and result.height == Spot.root(result.root).height()
+  claim result == route_of(block_size, index) and result.is_valid()
+  claim 1 << result.slot_bits == block_size / pointer_size
 
-  if index < direct_count { return Route { root: index, height: 0, offset: 0 } }
+  slot_bits = slot_bits_of(block_size)
+  if index < direct_count {
+    return Route { root: index, height: 0, offset: 0, slot_bits }
+  }
+
   var offset = index - direct_count
   for height in 1..=max_height {
     if offset < span(block_size, height) {
-      return Route { root: direct_count + height - 1, height, offset }
+      return Route { root: direct_count + height - 1, height, offset, slot_bits }
     }
 
     offset -= span(block_size, height)
   }
 
   panic("callers keep an index below max_blocks")
+}
+
+// Which of a pointer block's slots the route takes, to a child of this height.
+fn Route.slot(self, child_height: Height) -> Size {
+  claim result < 1 << @slot_bits
+
+  (@offset >> (child_height * @slot_bits)) & ((1 << @slot_bits) - 1)
+}
+
+// Whether the route leads to the first index below its block of this height.
+fn Route.starts_block(self, height: Height) -> Bool {
+  @offset & ((1 << (height * @slot_bits)) - 1) == 0
 }
 
 fn height_of(root: Size) -> Height {
@@ -304,14 +317,12 @@ fn height_of(root: Size) -> Height {
 fn span(block_size: BlockSize, height: Height) -> Size {
   claim result >= 1
 
-  1 << (height * slot_bits(block_size))
+  1 << (height * slot_bits_of(block_size))
 }
 
-// Which of a pointer block's slots leads toward an offset, if its children have this height.
-fn slot_for(block_size: BlockSize, offset: Size, child_height: Height) -> Size {
-  claim result < block_size / pointer_size
+fn slot_bits_of(block_size: BlockSize) -> SlotBits {
+  claim 1 << result == block_size / pointer_size
+  claim never panics
 
-  (offset >> (child_height * slot_bits(block_size))) & ((block_size / pointer_size) - 1)
+  u64(block_size / pointer_size).trailing_zeros()
 }
-
-fn slot_bits(block_size: BlockSize) -> Int { u64(block_size / pointer_size).trailing_zeros() }

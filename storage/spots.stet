@@ -91,6 +91,13 @@ pub spec fn View.spares(self, other: BlockMap, before: View) -> Bool {
       and every spot: Spot { now.at(spot) == was.at(spot) })
 }
 
+proof fn View.is_used_at(self, spot: Spot) {
+  about @is_sound(), @at(spot)
+  claim if @is_sound() and @at(spot) != no_block { @device.is_used(@at(spot)) }
+
+  unfold @is_sound()
+}
+
 proof fn View.sound_at(self, a: Spot, b: Spot) {
   require @is_sound()
   claim @at(a) == no_block or (@device.is_used(@at(a)) and (@at(a) != @at(b) or a == b))
@@ -378,39 +385,30 @@ proof fn View.has_nothing_at(self, spot: Spot) {
   if spot is :under(parent, _) { @has_nothing_at(parent) }
 }
 
-spec fn route_of(block_size: BlockSize, index: Size) -> Route {
-  single = direct_count
-  double = single + span(block_size, 1)
-  triple = double + span(block_size, 2)
-  if index < single {
-    Route { root: index, height: 0, offset: 0 }
-  } else if index < double {
-    Route { root: direct_count, height: 1, offset: index - single }
-  } else if index < triple {
-    Route { root: direct_count + 1, height: 2, offset: index - double }
-  } else {
-    Route { root: direct_count + 2, height: 3, offset: index - triple }
+// A change to the bytes of one of a map's data blocks changes no map.
+proof fn View.data_is_no_pointer(self, before: View, spot: Spot) {
+  spec block = before.at(spot)
+
+  require before.is_sound() and block != no_block and spot.height() == 0
+  require @map.roots == before.map.roots and @device.free_count == before.device.free_count
+  require @device.is_used(block) and @device.differs_only_in(block, before.device)
+
+  claim every each: Spot { @at(each) == before.at(each) }
+  claim @follows(before)
+
+  unfold before.is_sound()
+  prove every each: Spot { @at(each) == before.at(each) } by { @stays(before, each) }
+  @counts_as(before)
+  prove @is_sound() by { unfold @is_sound() }
+  prove every other: BlockMap { @spares(other, before) } by {
+    was = other.on(before.device)
+    now = other.on(@device)
+    if was.is_sound() and before.is_apart_from(was) {
+      unfold was.is_sound()
+      unfold before.is_apart_from(was)
+      prove every each: Spot { now.at(each) == was.at(each) } by { now.stays(was, each) }
+      unfold now.is_sound()
+      unfold @is_apart_from(now)
+    }
   }
-}
-
-// The spot of this height that a route passes through.
-spec fn Route.spot(self, block_size: BlockSize, height: Int) -> Spot {
-  decreases max_height - height
-  claim if 0 <= height <= @height {
-    result.height() == Spot.root(@root).height() - (@height - height)
-  }
-
-  if 0 <= height < @height {
-    :under(@spot(block_size, height + 1), slot_for(block_size, @offset, height))
-  } else {
-    :root(@root)
-  }
-}
-
-pub spec fn data_spot(block_size: BlockSize, index: Size) -> Spot {
-  opaque
-
-  claim result.height() == 0
-
-  route_of(block_size, index).spot(block_size, 0)
 }
