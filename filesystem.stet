@@ -5,7 +5,7 @@
 pub module
 
 import ./quota { Grace, Ledger, Limits, Mismatch, NotCharged, Owner, Owners, Refused, Tally, Usage }
-import ./storage/block_map { BlockMap }
+import ./storage/block_map { BlockMap, Spot }
 import ./storage/disk { Disk }
 
 pub type BlockSize = disk.BlockSize
@@ -39,7 +39,19 @@ pub type FileSystem {
   files: Map<FileId, File>,
   next_id: Size,
   pub readonly ledger: Ledger,
+  block_count: ProofOnly<u32>,
 }
+  // Each owner is charged for exactly their files, and for the blocks that are recorded for those.
+  claim every owner: Owner {
+    @ledger.account(owner).blocks.used == blocks_of(@files, owner)
+      and @ledger.account(owner).files.used == files_of(@files, owner)
+  }
+  // What's recorded for a file is what its pointers lead to, pointer blocks included.
+  claim every _, file in @files { file.is_counted_on(@device) }
+  // No block is in two files, and none is lost.
+  claim are_apart(@files, @device)
+  claim @device.free_count + @files.values().sum(file => file.blocks) == @block_count
+  claim every id, _ in @files { Int(id) < @next_id }
 
 pub fn FileSystem.new(
   block_count: u32,
@@ -51,6 +63,7 @@ pub fn FileSystem.new(
     files: Map(),
     next_id: 1,
     ledger: Ledger(grace),
+    block_count: proof_only(block_count),
   }
 }
 
@@ -76,7 +89,9 @@ pub fn FileSystem.create(edit self, owners: Owners, now: Moment) -> FileId fails
   @ledger.charge(owners, Usage { files: 1 }, now)
   id = FileId(@next_id)
   @next_id += 1
-  @files[id] = File { owners, size: 0, blocks: 0, map: BlockMap() }
+  map = BlockMap()
+  proof map.on(@device).has_nothing()
+  @files[id] = File { owners, size: 0, blocks: 0, map }
   id
 }
 
@@ -101,6 +116,7 @@ pub fn FileSystem.write(edit self, id: FileId, offset: Size, bytes: [u8], now: M
   file.blocks += needed
   file.size = max(file.size, end)
   file.map.write(edit @device, offset, bytes)
+  proof others_stay(@files, @device, old @files, old @device, id, @files[id].map)
 }
 
 // Fills the buffer from an offset, and returns how many bytes there were before the end of the
@@ -135,6 +151,7 @@ pub fn FileSystem.truncate(edit self, id: FileId, size: Size) fails Problem {
   }
 
   file.size = size
+  proof others_stay(@files, @device, old @files, old @device, id, @files[id].map)
 }
 
 pub fn FileSystem.remove(edit self, id: FileId) fails Problem {
@@ -144,6 +161,8 @@ pub fn FileSystem.remove(edit self, id: FileId) fails Problem {
 
   var file = @files.swap_remove(id) else fail Problem.no_such_file
   _ = file.map.cut(edit @device, 0)
+  proof others_stay(@files, @device, old @files, old @device, id, file.map)
+  proof file.map.on(@device).has_nothing()
   release(edit @ledger, file.owners, file.charge())
 }
 
@@ -173,19 +192,33 @@ pub fn FileSystem.change_owners(edit self, id: FileId, owners: Owners, now: Mome
 }
 
 // Recounts every file from the pointers on the disk, and returns where the books disagree.
-pub fn FileSystem.audit(self) -> List<Mismatch> { @ledger.audit(@recount()) }
+pub fn FileSystem.audit(self) -> List<Mismatch> {
+  claim result.is_empty()
+
+  @ledger.audit(@recount())
+}
 
 // Switches to other books, such as saved ones, with their limits and deadlines. Their usage may be
 // out of date, so it's corrected by a recount, and the corrections are returned.
 pub fn FileSystem.restore(edit self, take ledger: Ledger, now: Moment) -> List<Mismatch> {
+  count = @recount()
   @ledger = ledger
-  @ledger.repair(@recount(), now)
+  @ledger.repair(count, now)
 }
 
 // This ignores File.blocks, which is one of the running totals that it's meant to check.
 fn FileSystem.recount(self) -> Tally {
+  claim every owner: Owner { result.usage(owner) == @ledger.account(owner).usage() }
+
   var count = Tally()
   for _, file in @files {
+    invariant every owner: Owner {
+      count.usage(owner).blocks + _rest.entry_list().sum(entry => entry.value.blocks_for(owner))
+          == blocks_of(@files, owner)
+        and count.usage(owner).files + _rest.entry_list().sum(entry => entry.value.files_for(owner))
+          == files_of(@files, owner)
+    }
+
     count.add(file.owners, Usage { blocks: file.map.count(@device), files: 1 }) catch _ {
       panic("a disk has fewer than 2^32 blocks, and its files fit in memory")
     }
@@ -197,7 +230,93 @@ fn FileSystem.recount(self) -> Tally {
 fn File.charge(self) -> Usage { Usage { blocks: @blocks, files: 1 } }
 
 fn release(edit ledger: Ledger, owners: Owners, amount: Usage) {
+  claim every owner: Owner {
+    (old ledger).account(owner)
+      .usage()
+      .is_sum_of(ledger.account(owner).usage(), if owners.has(owner) { amount } else { Usage {} })
+  }
+
   ledger.release(owners, amount) catch _ { books_are_wrong() }
 }
 
 fn books_are_wrong() -> never { panic("a file's owners weren't charged for it") }
+
+spec fn File.blocks_for(self, owner: Owner) -> Int {
+  if @owners.has(owner) { @blocks } else { 0 }
+}
+
+spec fn File.files_for(self, owner: Owner) -> Int {
+  if @owners.has(owner) { 1 } else { 0 }
+}
+
+spec fn blocks_of(files: Map<FileId, File>, owner: Owner) -> Int {
+  files.entry_list().sum(entry => entry.value.blocks_for(owner))
+}
+
+spec fn files_of(files: Map<FileId, File>, owner: Owner) -> Int {
+  files.entry_list().sum(entry => entry.value.files_for(owner))
+}
+
+spec fn File.is_counted_on(self, device: Disk) -> Bool {
+  @map.on(device).is_sound() and @blocks == @map.on(device).held()
+}
+
+spec fn are_apart(files: Map<FileId, File>, device: Disk) -> Bool {
+  opaque
+
+  every a, first in files {
+    every b, second in files {
+      a == b or first.map.on(device).is_apart_from(second.map.on(device))
+    }
+  }
+}
+
+// After a change to one file's map, the other files have the blocks that they had.
+proof fn others_stay(
+  files: Map<FileId, File>,
+  device: Disk,
+  before: Map<FileId, File>,
+  earlier: Disk,
+  id: FileId,
+  map: BlockMap,
+) {
+  require are_apart(before, earlier) and every _, file in before { file.is_counted_on(earlier) }
+  require before.has(id) and map.on(device).follows(before[id].map.on(earlier))
+  require every other, file in files {
+    if other == id { file.map == map } else { before.get(other) == file }
+  }
+
+  claim are_apart(files, device)
+  claim every other, file in files { other == id or file.is_counted_on(device) }
+
+  prove every other, file in files {
+    other == id
+      or (file.is_counted_on(device)
+        and map.on(device).is_apart_from(file.map.on(device))
+        and every spot: Spot {
+          file.map.on(device).at(spot) == file.map.on(earlier).at(spot)
+        })
+  } by {
+    if other != id {
+      unfold are_apart(before, earlier)
+      prove before[id].map.on(earlier).is_apart_from(file.map.on(earlier))
+      prove map.on(device).spares(file.map, before[id].map.on(earlier))
+      file.map.on(device).counts_as(file.map.on(earlier))
+    }
+  }
+
+  prove every a, first in files {
+    every b, second in files {
+      a == b or first.map.on(device).is_apart_from(second.map.on(device))
+    }
+  } by {
+    if a != id and b != id and a != b {
+      unfold are_apart(before, earlier)
+      prove first.map.on(earlier).is_apart_from(second.map.on(earlier))
+      unfold first.map.on(earlier).is_apart_from(second.map.on(earlier))
+    }
+
+    unfold second.map.on(device).is_apart_from(first.map.on(device))
+    unfold first.map.on(device).is_apart_from(second.map.on(device))
+  }
+}

@@ -10,7 +10,11 @@ pub Overflow is Shown {
   fn text(self) -> Text { "an owner has too many blocks or files to count" }
 }
 
-pub fn Tally.new() -> Tally { Tally { totals: Map() } }
+pub fn Tally.new() -> Tally {
+  claim every owner: Owner { result.usage(owner) == Usage {} }
+
+  Tally { totals: Map() }
+}
 
 pub fn Tally.usage(self, owner: Owner) -> Usage { @totals.get(owner) else Usage {} }
 

@@ -6,7 +6,7 @@ part of block_map
 pub fn BlockMap.write(edit self, edit device: Disk, offset: Size, bytes: [u8]) {
   spec before = (old self).on(old device)
   spec size = old device.block_size
-  proved require before.is_sound()
+  proved require before.is_sound() and not bytes.is_empty()
   claim @on(device).follows(before)
   claim @on(device).held()
     == before.held() + before.lacks(offset / size, (offset + bytes.size).ceil_div(size))
