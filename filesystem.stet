@@ -52,6 +52,7 @@ pub type FileSystem {
   claim are_apart(@files, @device)
   claim @device.free_count + @files.values().sum(file => file.blocks) == @block_count
   claim every id, _ in @files { Int(id) < @next_id }
+  claim every pub method { @next_id >= old @next_id }
 
 pub fn FileSystem.new(
   block_count: u32,
@@ -85,6 +86,15 @@ pub fn FileSystem.set_grace(edit self, grace: Grace) { @ledger.set_grace(grace) 
 pub fn FileSystem.create(edit self, owners: Owners, now: Moment) -> FileId fails Refused {
   claim succeeds == (old @ledger).allows(owners, Usage { files: 1 }, now)
   claim if fails { identical(self, old self) }
+  claim if succeeds {
+    Int(result) >= old @next_id
+      and @files.get(result) is some(made)
+      and made.owners == owners
+      and made.blocks == 0
+      and @changes_only(result, old self)
+  }
+
+  claim @ledger.is_fair_after(old @ledger, now)
 
   @ledger.charge(owners, Usage { files: 1 }, now)
   id = FileId(@next_id)
@@ -99,7 +109,10 @@ pub fn FileSystem.create(edit self, owners: Owners, now: Moment) -> FileId fails
 // are charged, so no limit stops an overwrite.
 pub fn FileSystem.write(edit self, id: FileId, offset: Size, bytes: [u8], now: Moment)
     fails Refused | Problem {
+  claim succeeds == (old self).allows_write(id, offset, bytes.size, now)
   claim if fails { identical(self, old self) }
+  claim @changes_only(id, old self) and @stat(id)?.owners == (old self).stat(id)?.owners
+  claim @ledger.is_fair_after(old @ledger, now)
   claim before Disk.allocate(_) { Ledger.charge returned _ }
 
   max_size = @max_file_size()
@@ -136,7 +149,10 @@ pub fn FileSystem.truncate(edit self, id: FileId, size: Size) fails Problem {
   // No limit stands in the way.
   claim succeeds == ((old @files).has(id) and size <= (old self).max_file_size())
   claim if fails { identical(self, old self) }
+  claim @changes_only(id, old self) and @stat(id)?.owners == (old self).stat(id)?.owners
+  claim books_are_wrong never called
 
+  proof @owners_are_charged(id)
   max_size = @max_file_size()
   edit file = @files.get(id) else fail Problem.no_such_file
   if size > max_size { fail Problem.file_too_large }
@@ -158,7 +174,10 @@ pub fn FileSystem.remove(edit self, id: FileId) fails Problem {
   // No limit stands in the way.
   claim succeeds == (old @files).has(id)
   claim if fails { identical(self, old self) }
+  claim @changes_only(id, old self) and not @files.has(id)
+  claim books_are_wrong never called
 
+  proof @owners_are_charged(id)
   var file = @files.swap_remove(id) else fail Problem.no_such_file
   _ = file.map.cut(edit @device, 0)
   proof others_stay(@files, @device, old @files, old @device, id, file.map)
@@ -169,8 +188,12 @@ pub fn FileSystem.remove(edit self, id: FileId) fails Problem {
 // Gives a file to another user, another group or both, along with its whole charge.
 pub fn FileSystem.change_owners(edit self, id: FileId, owners: Owners, now: Moment)
     fails Refused | Problem {
+  claim succeeds == (old self).allows_change(id, owners, now)
   claim if fails { identical(self, old self) }
   claim if succeeds { @files.get(id) is some(given) and given.owners == owners }
+  claim @changes_only(id, old self) and @stat(id)?.blocks == (old self).stat(id)?.blocks
+  claim @ledger.is_fair_after(old @ledger, now)
+  claim books_are_wrong never called
 
   spec files = old @files
   claim if succeeds { Ledger.transfer returned _ }
@@ -183,6 +206,7 @@ pub fn FileSystem.change_owners(edit self, id: FileId, owners: Owners, now: Mome
       and amount.files == 1
   }
 
+  proof @owners_are_charged(id)
   edit file = @files.get(id) else fail Problem.no_such_file
   @ledger.transfer(file.owners, owners, file.charge(), now) catch NotCharged(_) {
     books_are_wrong()
@@ -240,6 +264,32 @@ fn release(edit ledger: Ledger, owners: Owners, amount: Usage) {
 }
 
 fn books_are_wrong() -> never { panic("a file's owners weren't charged for it") }
+
+// A write needs room, on the disk and in both quotas, for just the blocks that it lacks.
+spec fn FileSystem.allows_write(self, id: FileId, offset: Size, size: Size, now: Moment) -> Bool {
+  file = @files.get(id) else return false
+  if size == 0 { return true }
+  if offset + size > @max_file_size() { return false }
+  needed = file.map.on(@device)
+    .lacks(offset / @device.block_size, (offset + size).ceil_div(@device.block_size))
+  0 <= needed <= @device.free_count and @ledger.allows(file.owners, Usage { blocks: needed }, now)
+}
+
+// Each new owner needs room for the whole file.
+spec fn FileSystem.allows_change(self, id: FileId, to: Owners, now: Moment) -> Bool {
+  file = @files.get(id) else return false
+  amount = Usage { blocks: file.blocks, files: 1 }
+  (to.user == file.owners.user
+      or @ledger.account(:user(to.user)).allows(amount, @ledger.grace, now))
+    and (to.group == file.owners.group
+      or @ledger.account(:group(to.group)).allows(amount, @ledger.grace, now))
+}
+
+spec fn FileSystem.changes_only(self, id: FileId, before: FileSystem) -> Bool {
+  every other: FileId {
+    other == id or identical(@files.get(other), before.files.get(other))
+  }
+}
 
 spec fn File.blocks_for(self, owner: Owner) -> Int {
   if @owners.has(owner) { @blocks } else { 0 }
@@ -318,5 +368,13 @@ proof fn others_stay(
 
     unfold second.map.on(device).is_apart_from(first.map.on(device))
     unfold first.map.on(device).is_apart_from(second.map.on(device))
+  }
+}
+
+// A file's owners are charged for at least that file.
+proof fn FileSystem.owners_are_charged(self, id: FileId) {
+  claim if @files.get(id) is some(file) {
+    @ledger.account(:user(file.owners.user)).covers(file.charge())
+      and @ledger.account(:group(file.owners.group)).covers(file.charge())
   }
 }
