@@ -1,8 +1,9 @@
 import crc
-import quota { Account, Grace, Image, Ledger, Limit, Limits, Owner, Owners, Usage }
+import quota { Account, Grace, GracePeriod, Image, Ledger, Limit, Limits, Owner, Owners, Usage }
 import random
 
 const start = Moment.epoch()
+const longest = Duration.from_seconds(Int.max_value())
 
 // It has both trees, branches at two levels, and every kind of field.
 fn sample() -> Ledger {
@@ -56,6 +57,39 @@ test "any books read back as they were" (
   loaded = Ledger.load(ledger.save())
   expect loaded.accounts() == ledger.accounts() and loaded.grace == grace
   expect_same_in_place(ledger)
+}
+
+test "the largest and smallest value of every field reads back, for users and for groups" {
+  count = each<Size>(1, 127, 128, 1 << 32, 1 << 56)
+  now = start + each(-1, 0, 1) * longest
+  grace = Grace {
+    blocks: each<GracePeriod>(0s, 1us, longest),
+    files: each<GracePeriod>(0s, longest),
+  }
+
+  limit = Limit { soft: count - 1, hard: count }
+  var ledger = Ledger(grace)
+  ledger.charge(Owners { user: 0xffff_ffff, group: 0 }, Usage { blocks: count, files: count }, now)
+  for owner in [Owner.user(0xffff_ffff), :group(0)] {
+    ledger.set_limits(owner, Limits { blocks: limit, files: limit }, now)
+  }
+
+  loaded = Ledger.load(ledger.save())
+  expect loaded.accounts() == ledger.accounts() and loaded.grace == grace
+  expect loaded.account(:group(0)).files.deadline == now + grace.files
+  expect_same_in_place(ledger)
+}
+
+test "equal books give equal bytes, whatever came and went" (
+  owners: List<Owners>,
+  gone: List<Owners>,
+) {
+  one_file = Usage { files: 1 }
+  var direct = Ledger(), roundabout = Ledger()
+  for each in owners { direct.charge(each, one_file, start) }
+  for each in gone + owners.reversed() { roundabout.charge(each, one_file, start) }
+  for each in gone { roundabout.release(each, one_file) }
+  expect roundabout.save() == direct.save()
 }
 
 test "a thousand users with limits take under 24 bytes each" {
