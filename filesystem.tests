@@ -68,6 +68,35 @@ test "holes and bytes that were cut off read as zeros" {
   expect fs.stat(file)?.blocks == 2
 }
 
+test "a cut in a file with many pointer blocks keeps the earlier bytes, and frees all the rest" {
+  // With 16 slots, the trees start at the indexes 12, 28 and 284, and a file ends at 4,380.
+  (kept, pointer_blocks) =
+    each((0, 0), (13, 1), (28, 1), (29, 3), (284, 18), (285, 21), (4379, 291))
+  bytes = List.filled_by(4380 * 64, at => u8(1 + at % 251))
+  var fs = FileSystem(4380 + 291, 64)
+  file = fs.create(ann, start)
+  fs.write(file, 0, bytes, start)
+  size = max(kept * 64 - 5, 0)
+  fs.truncate(file, size)
+  expect fs.usage(:user(1000)) == Usage { blocks: kept + pointer_blocks, files: 1 }
+  expect fs.free_blocks() == 4380 + 291 - kept - pointer_blocks
+
+  fs.truncate(file, bytes.size)
+  var buffer = List.filled(bytes.size, u8('?'))
+  expect fs.read(file, 0, edit buffer) == bytes.size
+  expect buffer[..size] == bytes[..size] and buffer[size..].all(byte => byte == 0)
+}
+
+test "a read of any range gives just those bytes" (offset: u8, size: u8) {
+  bytes = List.filled_by(200, at => u8(at + 1))
+  var fs = FileSystem(100, 16), buffer = List.filled(size, u8(0xff))
+  file = fs.create(ann, start)
+  fs.write(file, 0, bytes, start)
+  expected = bytes[min(offset, 200)..].first_items(size)
+  expect fs.read(file, offset, edit buffer) == expected.size
+  expect buffer == concat([expected, List.filled(size - expected.size, u8(0xff))])
+}
+
 test "the last byte of the largest file takes four blocks" {
   var fs = FileSystem(4, each<BlockSize>(16, 1024, 32768))
   file = fs.create(ann, start)

@@ -14,7 +14,22 @@ fn confirm(is_true: Bool, what: Str) {
   if not is_true { panic("expected that {what}") }
 }
 
+// With blocks of 256 bytes, it takes 1 + 65 pointer blocks, and then 1 + 36 + 2,279 in the last
+// tree.
+fn write_many_blocks_at_once() {
+  var fs = FileSystem(200_000, 256)
+  file = fs.create(Owners { user: 1, group: 1 }, now)
+  fs.write(file, 0, List.filled(150_000 * 256, u8('x')), now)
+  confirm(
+    fs.ledger.account(:user(1)).blocks.used == 150_000 + 66 + 2316,
+    "a long write is charged in full",
+  )
+  confirm(fs.audit().is_empty(), "a recount of the long write agrees")
+}
+
 fn main() {
+  write_many_blocks_at_once()
+
   var fs = FileSystem(large_blocks + user_count)
   large = fs.create(Owners { user: 0, group: 0 }, now)
   fs.write(large, 0, List.filled(large_kib * 1024, u8('x')), now)
@@ -34,6 +49,12 @@ fn main() {
 
   for file in small { fs.change_owners(file, Owners { user: 0, group: 0 }, now) }
   confirm(fs.ledger.accounts().size == 2 and fs.audit().is_empty(), "every charge has moved")
+
+  fs.truncate(large, 13 * 1024)
+  confirm(
+    fs.free_blocks() == large_blocks - 14 and fs.audit().is_empty(),
+    "a cut is released in full",
+  )
 
   for file in small + [large] { fs.remove(file) }
   confirm(fs.ledger.accounts().is_empty(), "nobody is charged for an empty disk")
