@@ -4,7 +4,7 @@
 //
 // An index is a block's position in the file. A data block has height 0.
 
-part contents, paths, spots
+part contents, paths, spot_lemmas, spots
 
 import ./disk { BlockSize, Disk, no_block, pointer_size }
 
