@@ -347,12 +347,7 @@ proof fn others_stay(
           file.map.on(device).at(spot) == file.map.on(earlier).at(spot)
         })
   } by {
-    if other != id {
-      unfold are_apart(before, earlier)
-      prove before[id].map.on(earlier).is_apart_from(file.map.on(earlier))
-      prove map.on(device).spares(file.map, before[id].map.on(earlier))
-      file.map.on(device).counts_as(file.map.on(earlier))
-    }
+    if other != id { file.map.on(device).counts_as(file.map.on(earlier)) }
   }
 
   prove every a, first in files {
@@ -361,13 +356,8 @@ proof fn others_stay(
     }
   } by {
     if a != id and b != id and a != b {
-      unfold are_apart(before, earlier)
       prove first.map.on(earlier).is_apart_from(second.map.on(earlier))
-      unfold first.map.on(earlier).is_apart_from(second.map.on(earlier))
     }
-
-    unfold second.map.on(device).is_apart_from(first.map.on(device))
-    unfold first.map.on(device).is_apart_from(second.map.on(device))
   }
 }
 

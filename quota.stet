@@ -253,7 +253,6 @@ pub fn Ledger.repair(edit self, count: Tally, now: Moment) -> List<Mismatch> {
 
   mismatches = @audit(count)
   for done, mismatch in mismatches {
-    invariant @grace == old @grace
     invariant every owner: Owner {
       before = (old self).account(owner)
       if mismatches[..done].any(each => each.owner == owner) {

@@ -40,9 +40,6 @@ pub spec fn distance(a: u32, b: u32) -> Int {
 proof fn distance_is_symmetric(a: u32, b: u32) {
   about distance(a, b)
   claim distance(a, b) == distance(b, a)
-
-  unfold distance(a, b)
-  unfold distance(b, a)
 }
 
 proof fn distance_has_no_detours(a: u32, b: u32, c: u32) {

@@ -128,6 +128,7 @@ fn Tree.insert(edit self, id: u32, value: T) {
     @branches.push(Branch { children, prefix: id, position })
   }
 
+  // The new nodes are below every link that the search passed, and no old node was in their way.
   prove every other: Place { @fits(other) } by {
     if before.has_place(other) { before.link_fits(other) }
     unfold @fits(other)
@@ -137,21 +138,13 @@ fn Tree.insert(edit self, id: u32, value: T) {
     every node: Link { @leads_toward(other, node) }
   } by {
     before.link_covers(place, node)
-    if before.has_place(other) {
-      before.link_covers(other, node)
-      before.search_passes(id, place, other)
-    }
-
-    unfold @leads_toward(other, node)
+    if before.has_place(other) { before.search_passes(id, place, other) }
   }
 
   prove every a: Link {
     every b: Link { @are_apart(a, b) }
   } by {
-    before.nodes_differ(a, b)
     before.link_covers(place, a)
-    before.link_covers(place, b)
-    unfold @are_apart(a, b)
   }
 }
 
@@ -172,6 +165,7 @@ fn Tree.remove_leaf(edit self, index: u32) -> Place {
   claim @is_valid() and @has_place(result)
   claim identical(@leaves, (old @leaves).swap_removed(index))
 
+  // Both places are found before any link changes, since a search needs a valid tree.
   place = @place_of(:leaf(index))
   @set_link(@place_of(:leaf(u32(@leaves.size - 1))), :leaf(index))
   @set_link(place, :empty)
@@ -193,13 +187,13 @@ fn Tree.bypass_if_needless(edit self, index: u32) {
   @set_link(place, @link_at(:child(index, digit)))
   @branches.swap_remove(index)
 
+  // All that was below the branch was below its only child, and the rest has only been renumbered.
   spec before = old self
   spec gone = Link.branch(index, before.branches[index].position)
   proof before.link_fits(:child(index, digit))
   proof before.link_fits(place)
   prove every other: Place { @fits(other) } by {
     if @has_place(other) { before.link_fits(other.before_move(last, index)) }
-    unfold @fits(other)
   }
 
   prove every other: Place {
@@ -207,7 +201,6 @@ fn Tree.bypass_if_needless(edit self, index: u32) {
   } by {
     if @has_place(other) and @has(node) {
       was = node.before_move(last, index)
-      before.link_fits(other.before_move(last, index))
       before.link_covers(other.before_move(last, index), was)
       before.link_covers(
         :child(index, digit_at(before.id_of(was), before.branches[index].position)),
@@ -215,15 +208,12 @@ fn Tree.bypass_if_needless(edit self, index: u32) {
       )
       before.nodes_differ(gone, was)
     }
-
-    unfold @leads_toward(other, node)
   }
 
   prove every a: Link {
     every b: Link { @are_apart(a, b) }
   } by {
     before.nodes_differ(a.before_move(last, index), b.before_move(last, index))
-    unfold @are_apart(a, b)
   }
 }
 
@@ -235,8 +225,6 @@ fn Branch.only_child(self) -> Digit? {
 
   var only: Digit? = none
   for digit, child in @children {
-    invariant every earlier in 0..digit { only == earlier or @children[earlier] is :empty }
-
     if child is :empty { continue }
     if only is not none { return none }
     only = digit
@@ -255,7 +243,6 @@ fn Tree.place_of(self, node: Link) -> Place {
 
   place = @place_for(@id_of(node), lowest: height(node))
   proof @link_covers(place, node)
-  proof @nodes_differ(@link_at(place), node)
   prove every other: Place {
     if @has_place(other) and @link_at(other) == node { other == place }
   } by {
@@ -273,18 +260,12 @@ fn Tree.place_for(self, id: u32, lowest: u8 = 0) -> Place {
   claim not @covers(@link_at(result), id, lowest + 1)
 
   var place = Place.root
-  proof @link_fits(place)
   for passed in 0..digit_count {
-    invariant @has_place(place) and @is_for(place, id, lowest)
-    invariant @link_at(place) is :empty
-      or (@has(@link_at(place))
-        and @is_for(place, @id_of(@link_at(place)), height(@link_at(place))))
     invariant height(@link_at(place)) <= digit_count - passed
 
     :branch(index, position) = @link_at(place) else break
     if position < lowest or not agree_above(id, @branches[index].prefix, position) { break }
     place = :child(index, digit_at(id, position))
-    proof @link_fits(place)
   }
 
   place

@@ -81,9 +81,6 @@ proof fn Tree.link_fits(self, place: Place) {
 
   spec link = @link_at(place)
   claim link is :empty or (@has(link) and @is_for(place, @id_of(link), height(link)))
-
-  prove @fits(place)
-  unfold @fits(place)
 }
 
 proof fn Tree.link_covers(self, place: Place, node: Link) {
@@ -91,19 +88,11 @@ proof fn Tree.link_covers(self, place: Place, node: Link) {
   claim if @has(node) and @is_for(place, @id_of(node), height(node)) {
     @covers(@link_at(place), @id_of(node), height(node))
   }
-
-  prove @leads_toward(place, node)
-
-  unfold @leads_toward(place, node)
 }
 
 proof fn Tree.nodes_differ(self, a: Link, b: Link) {
   require @is_valid()
   claim if @has(b) and height(a) == height(b) and @covers(a, @id_of(b), height(b)) { a == b }
-
-  prove @are_apart(a, b)
-
-  unfold @are_apart(a, b)
 }
 
 // The branch that a place is in.
@@ -120,9 +109,7 @@ proof fn Tree.linked_once(self, a: Place, b: Place) {
   require @is_valid() and @has_place(a) and @has_place(b)
   claim if @link_at(a) == @link_at(b) and @link_at(a) is not :empty { a == b }
 
-  @link_fits(a)
   @link_fits(b)
-  @link_covers(a, @parent(b))
   @link_covers(b, @parent(a))
   @nodes_differ(@parent(a), @parent(b))
 }

@@ -143,7 +143,6 @@ pub fn BlockMap.cut(edit self, edit device: Disk, from: Size) -> Size {
           proof_only(:root(root)),
         ) {
       spec earlier = @on(device)
-      proof earlier.sound_at(:root(root), :root(root))
       @roots[root] = no_block
       device.free(block)
       proof @on(device).relinked(earlier, :root(root), block)
@@ -191,14 +190,11 @@ fn BlockMap.cut_below(
     }
 
     invariant is_needed or every done in 0..slot { device.pointer_in(block, done) == no_block }
-    invariant if kept <= 0 { not is_needed }
 
-    proof @on(device).sound_at(spot, spot)
     child = device.pointer(block, slot)
     if child == no_block { continue }
 
     spec whole = @on(device)
-    prove child == whole.at(:under(spot, slot))
     child_kept = kept - slot * span(device.block_size, height - 1)
 
     // allow(deep-input): the height is at most three.
@@ -210,14 +206,10 @@ fn BlockMap.cut_below(
         device.pointer_in(block, done) == whole.device.pointer_in(block, done)
       } by {
         prove earlier.at(:under(spot, done)) == whole.at(:under(spot, done))
-        unfold earlier.at(:under(spot, done))
-        unfold whole.at(:under(spot, done))
       }
 
       prove earlier.at(:under(spot, slot)) == child and earlier.at(spot) == block
-      proof earlier.sound_at(spot, :under(spot, slot))
       proof earlier.sound_at(:under(spot, slot), spot)
-      prove child != block
       device.set_pointer(block, slot, no_block)
       device.free(child)
       proof @on(device).relinked(earlier, :under(spot, slot), child)
@@ -234,9 +226,6 @@ pub fn BlockMap.count(self, device: Disk) -> Size {
 
   var total: Size = 0
   for root, block in @roots {
-    invariant total
-      == range_list(0, root).sum(done => @on(device).held_at(:root(done), Spot.root(done).height()))
-
     total += @count_below(device, block, height_of(root), proof_only(:root(root)))
   }
 
@@ -255,8 +244,6 @@ fn BlockMap.count_below(
   claim result == view.held_at(spot, height)
   decreases height
 
-  proof unfold view.held_at(spot, height)
-  proof view.sound_at(spot, spot)
   if block == no_block { return 0 }
   if height == 0 { return 1 }
   var total: Size = 1

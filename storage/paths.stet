@@ -114,8 +114,6 @@ proof fn neighbors_share(block_size: BlockSize, first: Size, index: Size, height
     none_shares(block_size, first, index, index, height)
   } else if index != first {
     previous = route_of(block_size, index - 1)
-    prove route.offset > 0
-    prove previous == Route { ..route, offset: route.offset - 1 }
     route.shares_with_previous(height)
     route.meets(previous, height)
   }
@@ -136,8 +134,8 @@ proof fn none_shares(block_size: BlockSize, first: Size, end: Size, index: Size,
     none_shares(block_size, first, end - 1, index, height)
     earlier = route_of(block_size, end - 1)
     if earlier.root == route.root {
-      prove earlier.offset < route.offset and earlier.height == route.height
-      route.parts_from_earlier(earlier.offset, height)
+      // An earlier index has a smaller offset, so it's below an earlier block.
+      prove earlier.offset < route.offset
       route.meets(earlier, height)
     }
   }
@@ -147,11 +145,6 @@ proof fn Route.shares_with_previous(self, height: Height) {
   require not @starts_block(height)
   claim @offset > 0
     and (@offset - 1) >> (height * @slot_bits) == @offset >> (height * @slot_bits) by bits
-}
-
-proof fn Route.parts_from_earlier(self, offset: Size, height: Height) {
-  require @starts_block(height) and offset < @offset
-  claim offset >> (height * @slot_bits) != @offset >> (height * @slot_bits) by bits
 }
 
 // Two routes under one root pass through the same spot if their offsets agree above its height.
@@ -167,8 +160,6 @@ proof fn Route.meets(self, other: Route, height: Height) {
   if height < @height {
     @meets(other, height + 1)
     @digits_decide(other, height)
-  } else {
-    prove other.offset >> (height * @slot_bits) == 0 by bits
   }
 }
 

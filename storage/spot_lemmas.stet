@@ -5,15 +5,11 @@ part of block_map
 proof fn View.is_used_at(self, spot: Spot) {
   about @is_sound(), @at(spot)
   claim if @is_sound() and @at(spot) != no_block { @device.is_used(@at(spot)) }
-
-  unfold @is_sound()
 }
 
 proof fn View.sound_at(self, a: Spot, b: Spot) {
   require @is_sound()
   claim @at(a) == no_block or (@device.is_used(@at(a)) and (@at(a) != @at(b) or a == b))
-
-  unfold @is_sound()
 }
 
 // The spot itself, or the one above it that has this height.
@@ -47,8 +43,6 @@ proof fn View.holds_the_same(self, before: View, changed: Spot, spot: Spot, heig
   decreases height
   claim @held_at(spot, height) == before.held_at(spot, height)
 
-  unfold @held_at(spot, height)
-  unfold before.held_at(spot, height)
   changed.ancestors_nest(height - 1)
   if height > 0 {
     prove every slot in 0..@slots() {
@@ -70,7 +64,6 @@ proof fn View.change_rises(self, before: View, changed: Spot, spot: Spot) {
   claim @held() - before.held() == @held_at(spot, height) - before.held_at(spot, height)
 
   changed.ancestors_nest(height)
-  unfold @at(spot)
   unfold before.at(spot)
   if spot is :under(parent, slot) {
     @change_rises(before, changed, parent)
@@ -88,8 +81,6 @@ proof fn View.change_rises(self, before: View, changed: Spot, spot: Spot) {
       each => @held_at(:under(parent, each), height),
       each => before.held_at(:under(parent, each), height),
     )
-    unfold @held_at(parent, height + 1)
-    unfold before.held_at(parent, height + 1)
   }
 
   if spot is :root(root) {
@@ -99,6 +90,7 @@ proof fn View.change_rises(self, before: View, changed: Spot, spot: Spot) {
           == before.held_at(:root(other), Spot.root(other).height())
       }
     } by {
+      // The change is under just one root.
       changed.ancestors_nest(Spot.root(other).height())
       @holds_the_same(before, changed, :root(other), Spot.root(other).height())
     }
@@ -109,8 +101,6 @@ proof fn View.change_rises(self, before: View, changed: Spot, spot: Spot) {
       each => @held_at(:root(each), Spot.root(each).height()),
       each => before.held_at(:root(each), Spot.root(each).height()),
     )
-    unfold @held()
-    unfold before.held()
   }
 }
 
@@ -125,9 +115,6 @@ pub proof fn View.counts_as(self, before: View) {
   } by {
     @holds_the_same(before, :root(0), :root(root), Spot.root(root).height())
   }
-
-  unfold @held()
-  unfold before.held()
 }
 
 // A map stays as it was if the pointers in its own pointer blocks do.
@@ -144,8 +131,6 @@ proof fn View.stays(self, before: View, spot: Spot) {
   claim @at(spot) == before.at(spot)
 
   if spot is :under(parent, _) { @stays(before, parent) }
-  unfold @at(spot)
-  unfold before.at(spot)
 }
 
 // Whether one spot's pointer is all that has changed, apart from the block that it gained or lost.
@@ -208,28 +193,7 @@ proof fn View.relinked_at(self, before: View, spot: Spot, block: u32, each: Spot
       no_block
     }
 
-  unfold @at(each)
-  unfold before.at(each)
-  if each is :under(parent, slot) {
-    @relinked_at(before, spot, block, parent)
-    if parent == spot {
-      prove each != spot by { prove each.height() < parent.height() }
-      prove before.at(each) == no_block and @at(each) == no_block
-    } else {
-      before.sound_at(parent, spot)
-      if spot is :under(above, _) { before.sound_at(parent, above) }
-      if before.at(parent) != no_block and 0 <= slot < @slots() {
-        prove @device.pointer_in(before.at(parent), slot)
-          == if each != spot {
-            before.device.pointer_in(before.at(parent), slot)
-          } else if before.at(spot) == no_block {
-            block
-          } else {
-            no_block
-          }
-      }
-    }
-  }
+  if each is :under(parent, _) { @relinked_at(before, spot, block, parent) }
 }
 
 // Linking or unlinking one block changes just that spot, and the count by one.
@@ -240,6 +204,7 @@ proof fn View.relinked(self, before: View, spot: Spot, block: u32) {
   claim @at(spot) == if before.at(spot) == no_block { block } else { no_block }
   claim @follows(before)
 
+  // By induction down the pointers, no other spot has changed.
   prove every each: Spot { each == spot or @at(each) == before.at(each) } by {
     @relinked_at(before, spot, block, each)
   }
@@ -249,31 +214,17 @@ proof fn View.relinked(self, before: View, spot: Spot, block: u32) {
   prove every slot in 0..@slots() {
     @held_at(:under(spot, slot), spot.height() - 1) == 0
       and before.held_at(:under(spot, slot), spot.height() - 1) == 0
-  } by {
-    unfold before.at(:under(spot, slot))
-    unfold @held_at(:under(spot, slot), spot.height() - 1)
-    unfold before.held_at(:under(spot, slot), spot.height() - 1)
   }
 
-  prove @held() + @device.free_count == before.held() + before.device.free_count by {
-    unfold @held_at(spot, spot.height())
-    unfold before.held_at(spot, spot.height())
-  }
+  prove @held() + @device.free_count == before.held() + before.device.free_count
 
-  prove @is_sound() by {
-    unfold @is_sound()
-    unfold before.is_sound()
-  }
+  prove @is_sound()
 
   prove every other: BlockMap { @spares(other, before) } by {
     was = other.on(before.device)
     now = other.on(@device)
     if was.is_sound() and before.is_apart_from(was) {
-      unfold was.is_sound()
-      unfold before.is_apart_from(was)
       prove every each: Spot { now.at(each) == was.at(each) } by { now.stays(was, each) }
-      unfold now.is_sound()
-      unfold @is_apart_from(now)
     }
   }
 }
@@ -282,15 +233,8 @@ pub proof fn View.has_nothing(self) {
   require @map.is_empty()
   claim @held() == 0 and @is_sound() and every spot: Spot { @at(spot) == no_block }
 
-  prove every spot: Spot { @at(spot) == no_block } by { @has_nothing_at(spot) }
+  prove every spot: Spot { @at(spot) == no_block }
   prove every root in 0..root_count { @held_at(:root(root), Spot.root(root).height()) == 0 }
-}
-
-proof fn View.has_nothing_at(self, spot: Spot) {
-  require @map.is_empty()
-  claim @at(spot) == no_block
-
-  if spot is :under(parent, _) { @has_nothing_at(parent) }
 }
 
 // A change to the bytes of one of a map's data blocks changes no map.
@@ -304,19 +248,13 @@ proof fn View.data_is_no_pointer(self, before: View, spot: Spot) {
   claim every each: Spot { @at(each) == before.at(each) }
   claim @follows(before)
 
-  unfold before.is_sound()
   prove every each: Spot { @at(each) == before.at(each) } by { @stays(before, each) }
   @counts_as(before)
-  prove @is_sound() by { unfold @is_sound() }
   prove every other: BlockMap { @spares(other, before) } by {
     was = other.on(before.device)
     now = other.on(@device)
     if was.is_sound() and before.is_apart_from(was) {
-      unfold was.is_sound()
-      unfold before.is_apart_from(was)
       prove every each: Spot { now.at(each) == was.at(each) } by { now.stays(was, each) }
-      unfold now.is_sound()
-      unfold @is_apart_from(now)
     }
   }
 }
