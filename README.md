@@ -65,26 +65,63 @@ figures are from bench/main.stet, built with `stet build bench/main.stet`.
 | 1,000,000 | 240 ns | 440 ns | 550 ns | 21 bytes |
 
 ## What's proved
-These are about the accounts that the tree returns and is given. That the tree keeps and finds them
-is only tested, against a Map.
+Unless it says otherwise, a proof is about the calls that return or fail, and doesn't rule out a
+panic.
+
+**Usage equals a fresh count.** These hold after every call on a `FileSystem`, even one that's added
+later.
+- Each user and group is charged for exactly their files, and for the blocks that those files'
+  pointers lead to on the disk, pointer blocks included. So its `audit` finds nothing.
+- No block is in two files, or is both free and in a file. The free blocks and the files' blocks add
+  up to the size of the disk.
+
+A program that uses `Ledger` by itself has to pass the right amounts, and can check with `audit`.
+
+**Limits and grace**
 - A charge is refused exactly when the user or the group would pass a hard limit, would be over a
-  soft limit with no grace left, or would have more than 2^56 of something.
-- A meter has a deadline exactly while it's over its soft limit, and no change to a meter moves a
-  deadline that's running.
-- A charge, a release or a transfer that succeeds writes the account of each owner concerned, with
-  exactly that amount more or less, and writes no other. One that fails changes nothing.
-- Changing a file's owners transfers the file and all the blocks recorded for it, once. If that's
-  refused, nothing changes. Nor does a failed create, write, truncate or remove change anything.
-- A write allocates no block until a charge has been accepted, and no limit stops a truncate or a
-  remove.
-- A check looks up at most two accounts, ends, and doesn't allocate. The bound of eight branches
-  on a lookup is its loop's fixed count, and has no claim.
+  soft limit with no grace left, or would have more than 2^56 of something. `check` gives the same
+  answer, with the same reason.
+- A create is refused exactly when a charge of one file would be. A write to a file succeeds exactly
+  when it's empty, or it ends within the largest file and the blocks that it lacks fit on the disk
+  and in both quotas. It allocates none until its charge has been accepted.
+- No charge, transfer, create, write or change of owners makes anyone grow past a hard limit or after
+  their deadline, changes a limit, or moves a deadline that's still running.
+- An owner has a deadline exactly while they're over a soft limit. A new one is a whole grace period
+  away.
+- No limit stops a truncate or a remove, and the books always cover what they release.
+
+**Changes to the books**
+- After a charge, a release or a transfer, `account` shows exactly that amount more or less for each
+  owner concerned, with the same limits. Every other account is as it was. `set_limits` changes one
+  owner's limits, and nobody's usage. The tree that keeps the accounts is part of these proofs.
+- A change of owners succeeds exactly when each new owner has room for the whole file, and then moves
+  its whole charge.
+- A charge, release, transfer, create, write, truncate, remove or change of owners that fails changes
+  nothing.
+- `Ledger.audit` lists each owner whose blocks or files differ from the tally, once, and nobody else.
+  After `repair`, all usage equals the tally, and the limits are as they were.
+- `accounts` lists each owner who has usage or limits, once.
+
+**Work**
+- A check looks up at most two accounts, and finds them by following at most sixteen links. It ends,
+  never panics and doesn't allocate. The claims count calls, so they wouldn't see a loop that was
+  added beside the search. That's left to a test.
 - No bytes can make `Image.open` or `Image.account` panic, and a lookup reads at most nine nodes.
 
+The terms that these claims use are at the ends of quota.stet, filesystem.stet and
+books/account.stet, and in books/tree_shape.stet, storage/spots.stet and storage/paths.stet.
+
 ## What's tested, or checked as it runs
-- That recorded usage equals a fresh count, pointer blocks included, is tested. tests/model.tests runs
-  random histories beside a model that keeps no totals, and compares usage, deadlines, refusals and
-  contents after each step. test/large.stet fills a disk with the files of 200,000 users.
-- That `audit` and `repair` find and mend wrong totals is tested.
-- That saved books read back, and that a flipped bit or a cut is refused, is tested. `Ledger.load`
-  checks on every call that what it read would be saved as the very same bytes.
+- A file's bytes and size are only tested. So are ext2's layout, and that a truncate frees just the
+  blocks past the new end, with any pointer block that's left empty. The proofs only say that what it
+  frees is released. tests/model.tests runs random histories beside a model that keeps no totals, and
+  compares usage, limits, deadlines, refusals and contents after each step.
+- Which failure a write reports, the order of `accounts`, and that a `FileSystem` passes on the limits,
+  grace and books that it's given, are tested.
+- test/constant_work.stet checks that calls take about as long with 100,000 owners and files as with
+  100. That the tree keeps no needless branches is tested too. test/large.stet fills a disk with the
+  files of 200,000 users.
+- That saved books read back, that a lookup on disk finds the same account, and that a flipped bit or
+  a cut is refused, is only tested. `Ledger.load` checks on every call that what it read would be saved
+  as the very same bytes.
+- That a disk has a free block is checked at each allocation.
