@@ -124,4 +124,4 @@ books/account.stet, and in books/tree_shape.stet, storage/spots.stet and storage
 - That saved books read back, that a lookup on disk finds the same account, and that a flipped bit or
   a cut is refused, is only tested. `Ledger.load` checks on every call that what it read would be saved
   as the very same bytes.
-- That a disk has a free block is checked at each allocation.
+- That the disk has a free block is checked at each allocation.

@@ -56,6 +56,7 @@ pub fn Disk.free(edit self, block: u32) {
 pub fn Disk.contents(self, block: u32) -> [u8] { @bytes[@start_of(block)..][..@block_size] }
 
 pub fn Disk.write(edit self, block: u32, at: Size, bytes: [u8]) {
+  require at + bytes.size <= @block_size
   proved require @is_used(block) and at + bytes.size <= @block_size
   claim @free_count == old @free_count and @is_used(block)
   claim @differs_only_in(block, old self)
