@@ -59,6 +59,9 @@ pub fn FileSystem.new(
   block_size: BlockSize = 1024,
   grace: Grace = Grace {},
 ) -> FileSystem {
+  claim result.ledger.grace == grace and result.free_blocks() == block_count
+  claim every owner: Owner { result.ledger.account(owner).is_blank() }
+
   FileSystem {
     device: Disk(block_count, block_size),
     files: Map(),
@@ -77,10 +80,25 @@ pub fn FileSystem.max_file_size(self) -> Size { block_map.max_blocks(@device) * 
 pub fn FileSystem.stat(self, id: FileId) -> File? { try @files.get(id) }
 
 pub fn FileSystem.set_limits(edit self, owner: Owner, limits: Limits, now: Moment) {
+  claim every each: Owner {
+    before = (old @ledger).account(each)
+    if each == owner {
+      @ledger.account(each).limits() == limits
+        and @ledger.account(each).keeps_time(before, @ledger.grace, now)
+    } else {
+      @ledger.account(each) == before
+    }
+  }
+
   @ledger.set_limits(owner, limits, now)
 }
 
-pub fn FileSystem.set_grace(edit self, grace: Grace) { @ledger.set_grace(grace) }
+pub fn FileSystem.set_grace(edit self, grace: Grace) {
+  claim @ledger.grace == grace
+  claim every owner: Owner { @ledger.account(owner) == (old @ledger).account(owner) }
+
+  @ledger.set_grace(grace)
+}
 
 // Makes an empty file.
 pub fn FileSystem.create(edit self, owners: Owners, now: Moment) -> FileId fails Refused {
@@ -222,9 +240,11 @@ pub fn FileSystem.audit(self) -> List<Mismatch> {
   @ledger.audit(@recount())
 }
 
-// Switches to other books, such as saved ones, with their limits and deadlines. Their usage may be
-// out of date, so it's corrected by a recount, and the corrections are returned.
+// Switches to other books, such as saved ones, with their limits, deadlines and grace periods.
+// Their usage may be out of date, so it's corrected by a recount, and the corrections are returned.
 pub fn FileSystem.restore(edit self, take ledger: Ledger, now: Moment) -> List<Mismatch> {
+  claim @ledger.keeps_terms(ledger, now)
+
   count = @recount()
   @ledger = ledger
   @ledger.repair(count, now)

@@ -341,6 +341,15 @@ pub spec fn Ledger.is_fair_after(self, before: Ledger, now: Moment) -> Bool {
   }
 }
 
+// Whether these books have the limits and grace periods of earlier ones, and each deadline is the
+// one that was running there, or else a whole grace period from now.
+pub spec fn Ledger.keeps_terms(self, before: Ledger, now: Moment) -> Bool {
+  @grace == before.grace and every owner: Owner {
+    @account(owner).limits() == before.account(owner).limits()
+      and @account(owner).keeps_time(before.account(owner), @grace, now)
+  }
+}
+
 // Whether a list has each owner whose usage differs from a count, once, with both figures.
 pub spec fn Ledger.lists_mismatches(self, count: Tally, mismatches: [Mismatch]) -> Bool {
   @are_mismatches(count, mismatches)
