@@ -112,7 +112,7 @@ pub fn FileSystem.create(edit self, owners: Owners, now: Moment) -> FileId fails
       and @changes_only(result, old self)
   }
 
-  claim @ledger.is_fair_after(old @ledger, now)
+  claim @ledger.is_fair_after(old @ledger, now) and @ledger.keeps_terms(old @ledger, now)
 
   @ledger.charge(owners, Usage { files: 1 }, now)
   id = FileId(@next_id)
@@ -130,7 +130,7 @@ pub fn FileSystem.write(edit self, id: FileId, offset: Size, bytes: [u8], now: M
   claim succeeds == (old self).allows_write(id, offset, bytes.size, now)
   claim if fails { identical(self, old self) }
   claim @changes_only(id, old self) and @stat(id)?.owners == (old self).stat(id)?.owners
-  claim @ledger.is_fair_after(old @ledger, now)
+  claim @ledger.is_fair_after(old @ledger, now) and @ledger.keeps_terms(old @ledger, now)
   claim before Disk.allocate(_) { Ledger.charge returned _ }
 
   max_size = @max_file_size()
@@ -168,6 +168,7 @@ pub fn FileSystem.truncate(edit self, id: FileId, size: Size) fails Problem {
   claim succeeds == ((old @files).has(id) and size <= (old self).max_file_size())
   claim if fails { identical(self, old self) }
   claim @changes_only(id, old self) and @stat(id)?.owners == (old self).stat(id)?.owners
+  claim @ledger.has_only_shrunk(old @ledger)
   claim books_are_wrong never called
 
   proof @owners_are_charged(id)
@@ -193,6 +194,7 @@ pub fn FileSystem.remove(edit self, id: FileId) fails Problem {
   claim succeeds == (old @files).has(id)
   claim if fails { identical(self, old self) }
   claim @changes_only(id, old self) and not @files.has(id)
+  claim @ledger.has_only_shrunk(old @ledger)
   claim books_are_wrong never called
 
   proof @owners_are_charged(id)
@@ -210,7 +212,7 @@ pub fn FileSystem.change_owners(edit self, id: FileId, owners: Owners, now: Mome
   claim if fails { identical(self, old self) }
   claim if succeeds { @files.get(id) is some(given) and given.owners == owners }
   claim @changes_only(id, old self) and @stat(id)?.blocks == (old self).stat(id)?.blocks
-  claim @ledger.is_fair_after(old @ledger, now)
+  claim @ledger.is_fair_after(old @ledger, now) and @ledger.keeps_terms(old @ledger, now)
   claim books_are_wrong never called
 
   spec files = old @files
@@ -279,6 +281,8 @@ fn release(edit ledger: Ledger, owners: Owners, amount: Usage) {
       .usage()
       .is_sum_of(ledger.account(owner).usage(), if owners.has(owner) { amount } else { Usage {} })
   }
+
+  claim ledger.has_only_shrunk(old ledger)
 
   ledger.release(owners, amount) catch _ { books_are_wrong() }
 }

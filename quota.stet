@@ -350,6 +350,15 @@ pub spec fn Ledger.keeps_terms(self, before: Ledger, now: Moment) -> Bool {
   }
 }
 
+// Whether these books have the limits and grace periods of earlier ones, and nobody has grown or
+// has a deadline that they didn't have there.
+pub spec fn Ledger.has_only_shrunk(self, before: Ledger) -> Bool {
+  @grace == before.grace and every owner: Owner {
+    @account(owner).blocks.has_only_shrunk(before.account(owner).blocks)
+      and @account(owner).files.has_only_shrunk(before.account(owner).files)
+  }
+}
+
 // Whether a list has each owner whose usage differs from a count, once, with both figures.
 pub spec fn Ledger.lists_mismatches(self, count: Tally, mismatches: [Mismatch]) -> Bool {
   @are_mismatches(count, mismatches)

@@ -108,3 +108,10 @@ pub spec fn Meter.is_fair_after(self, before: Meter, now: Moment) -> Bool {
     and (@used <= before.used or (within_hard and (within_soft or has_time)))
     and (within_soft or before.deadline is none or @deadline == before.deadline)
 }
+
+// Whether a change has added no usage, kept the limits, and neither started nor moved a deadline.
+pub spec fn Meter.has_only_shrunk(self, before: Meter) -> Bool {
+  @used <= before.used
+    and @limit == before.limit
+    and (@deadline is none or @deadline == before.deadline)
+}
