@@ -7,6 +7,13 @@
 - **Does the tree have to be updated in place on disk?** Here it's saved whole, as bytes that the
   caller writes in one atomic step, because a crash in the middle of an update in place could lose
   the limits, and no recount can bring those back.
+- **When old books are restored, whose deadlines count?** Here the saved ones do. So books from before
+  a user went over the soft limit give them fresh grace, even if theirs had run out. And books with a
+  deadline that has since been cleared can stop a user who is one day into a new week of grace. The
+  alternative is to keep the live deadline of anyone who has one.
+- **Should giving a file away and taking it back earn fresh grace?** Here it does, since the giver was
+  within the soft limit for a moment. The alternative is to remember a deadline for a while after it's
+  cleared. Until then, a program that lets users give files away has to decide who may.
 
 ## Rules that must always hold
 1. What I'm charged is what a fresh count of my files finds, pointer blocks included.
@@ -37,4 +44,5 @@
 - A repair records what was counted even if that's over a hard limit. It keeps limits, and a deadline
   if the owner is still over the soft limit.
 - An owner with no usage and no limits has no record.
+- The checksum catches damage, and not forgery. Nothing shows who wrote the books.
 - Only the books are saved. The simulated disk and its files live in memory.

@@ -42,7 +42,7 @@ write the bytes from `save` atomically, as `io.save` does.
 | `account(owner)`, `accounts()` | Report usage, limits and deadlines. |
 | `audit(tally)`, `repair(tally, now)` | Compare the books with a `Tally` of every file, or correct them. |
 | `save()`, `Ledger.load(bytes)` | Write and read the tree's on-disk form, which books/image.stet describes. |
-| `Image.open(bytes).account(owner)` | Finds one account on disk. Opening checks the checksum, and then each lookup reads at most nine nodes. |
+| `Image.open(bytes).account(owner)` | Finds one account on disk. Opening checks the checksum, and then each lookup reads at most nine nodes. Unlike `load`, it doesn't check the whole tree, so a malformed one with a right checksum can give a wrong account. |
 
 | `FileSystem` | What it does |
 |-|-|
@@ -50,7 +50,7 @@ write the bytes from `save` atomically, as `io.save` does.
 | `change_owners(id, owners, now)` | Gives a file away, with its whole charge. |
 | `set_limits`, `set_grace`, `ledger` | Set the policy, and read the books. |
 | `audit()` | Recounts from the pointers on the disk, and lists any disagreements. |
-| `restore(ledger, now)` | Switches to saved books, and corrects their usage by a recount. |
+| `restore(ledger, now)` | Switches to saved books, with their limits, deadlines and grace periods, and corrects their usage by a recount. |
 
 NOTES.md has the finer rules.
 
@@ -78,17 +78,24 @@ later.
 A program that uses `Ledger` by itself has to pass the right amounts, and can check with `audit`.
 
 **Limits and grace**
-- A charge is refused exactly when the user or the group would pass a hard limit, would be over a
-  soft limit with no grace left, or would have more than 2^56 of something. `check` gives the same
-  answer, with the same reason.
+
+Blocks and files are judged apart: each has its own limits and deadline, which stop only its own
+growth.
+- A charge is refused exactly when it adds to something of which the user or the group would then
+  have more than a hard limit, more than a soft limit with no grace left, or more than 2^56. `check`
+  gives the same answer, with the same reason.
 - A create is refused exactly when a charge of one file would be. A write to a file succeeds exactly
   when it's empty, or it ends within the largest file and the blocks that it lacks fit on the disk
   and in both quotas. It allocates none until its charge has been accepted.
 - No charge, transfer, create, write or change of owners makes anyone grow past a hard limit or after
   their deadline, changes a limit, or moves a deadline that's still running.
 - An owner has a deadline exactly while they're over a soft limit. A new one is a whole grace period
-  away.
-- No limit stops a truncate or a remove, and the books always cover what they release.
+  away, whichever call starts it.
+- No limit stops a truncate or a remove, and the books always cover what they release. Neither one
+  adds to anyone's usage, changes a limit, or starts or moves a deadline.
+- A `FileSystem` takes on just the limits and grace periods that it's given, and no work on a file
+  changes them. After `restore` they're those of the saved books, and so is the deadline of anyone
+  who had one there and is still over that soft limit.
 
 **Changes to the books**
 - After a charge, a release or a transfer, `account` shows exactly that amount more or less for each
@@ -108,20 +115,22 @@ A program that uses `Ledger` by itself has to pass the right amounts, and can ch
   added beside the search. That's left to a test.
 - No bytes can make `Image.open` or `Image.account` panic, and a lookup reads at most nine nodes.
 
-The terms that these claims use are at the ends of quota.stet, filesystem.stet and
-books/account.stet, and in books/tree_shape.stet, storage/spots.stet and storage/paths.stet.
+The terms that these claims use are at the ends of quota.stet, filesystem.stet,
+books/account.stet and books/meter.stet, and in books/tree_shape.stet, storage/spots.stet and
+storage/paths.stet.
 
 ## What's tested, or checked as it runs
 - A file's bytes and size are only tested. So are ext2's layout, and that a truncate frees just the
   blocks past the new end, with any pointer block that's left empty. The proofs only say that what it
   frees is released. tests/model.tests runs random histories beside a model that keeps no totals, and
-  compares usage, limits, deadlines, refusals and contents after each step.
-- Which failure a write reports, the order of `accounts`, and that a `FileSystem` passes on the limits,
-  grace and books that it's given, are tested.
+  compares usage, limits, deadlines, refusals and contents after each step. tests/sparse.tests compares
+  a file's bytes and blocks at every block size.
+- Which failure a write reports, the order of `accounts`, and the corrections that `restore` returns
+  are tested.
 - test/constant_work.stet checks that calls take about as long with 100,000 owners and files as with
   100. That the tree keeps no needless branches is tested too. test/large.stet fills a disk with the
   files of 200,000 users.
 - That saved books read back, that a lookup on disk finds the same account, and that a flipped bit or
   a cut is refused, is only tested. `Ledger.load` checks on every call that what it read would be saved
-  as the very same bytes.
+  as the very same bytes. That no bytes make it panic is only tested.
 - That the disk has a free block is checked at each allocation.
