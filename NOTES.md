@@ -1,19 +1,7 @@
 # Notes
 
 ## Open questions
-- **Does running out of grace for blocks also stop new files, and the reverse?** SPEC.md says that
-  growth is refused when an owner "has run out of grace". Here blocks and files each have their own
-  clock, as on Unix, and a clock stops only the growth of what it counts.
-- **Does the tree have to be updated in place on disk?** Here it's saved whole, as bytes that the
-  caller writes in one atomic step, because a crash in the middle of an update in place could lose
-  the limits, and no recount can bring those back.
-- **When old books are restored, whose deadlines count?** Here the saved ones do. So books from before
-  a user went over the soft limit give them fresh grace, even if theirs had run out. And books with a
-  deadline that has since been cleared can stop a user who is one day into a new week of grace. The
-  alternative is to keep the live deadline of anyone who has one.
-- **Should giving a file away and taking it back earn fresh grace?** Here it does, since the giver was
-  within the soft limit for a moment. The alternative is to remember a deadline for a while after it's
-  cleared. Until then, a program that lets users give files away has to decide who may.
+None.
 
 ## Rules that must always hold
 1. What I'm charged is what a fresh count of my files finds, pointer blocks included.
@@ -22,17 +10,31 @@
    within it. I can always delete.
 4. Giving a file away moves its whole charge or none of it, and whatever is refused changes nothing.
 5. A check takes the same bounded work, however many users, groups and files there are.
-6. Saved books read back exactly as they were, and damaged ones are refused.
+6. Saved books read back exactly as they were, defaults and marks included, and damaged ones are
+   refused.
+7. If I follow a default, I'm refused and given deadlines exactly as if its limits were my own.
+   Changing it changes nothing for anyone who doesn't follow it.
 
 ## Other rules
+- There's one default for users and one for groups, with no limits at first. It's each owner's
+  separate allowance, and not a shared pool.
+- Who follows a default is decided apart for blocks and for files. An owner who was given a soft or a
+  hard limit has only their own pair, even if it equals the default. One who was given neither follows
+  the default, even if the books have never seen them, and even while it has no limits.
+- An owner who's marked exempt follows no default, but their own limits still bind, as do those of a
+  file's other owner. Setting limits doesn't change the mark.
+- Blocks and files have separate clocks, and a clock stops only the growth of what it counts.
 - Using exactly as much as a limit says is within it. Grace has run out at the deadline itself, so
   with a grace period of 0 a soft limit can't be passed.
-- No owner is exempt, not even user 0, and the package doesn't ask who may set limits or give files
-  away.
-- Limits can be set below an owner's usage, and a soft limit can be above the hard one.
-- Setting a soft limit below the usage starts the clock, unless it's running already. New limits and
-  grace periods never move a deadline. To give someone fresh grace, lift the soft limit and set it
-  again.
+- Nobody is exempt at first, not even user 0, and the package doesn't ask who may set limits, defaults
+  or marks, or give files away.
+- Limits and defaults can be set below an owner's usage, and a soft limit can be above the hard one.
+- New limits, a new default and a change of mark all act at once. Whoever is then over the soft limit
+  gets one grace period from that moment, unless their clock is running already. None of these moves a
+  running deadline, and nor does a new grace period or passing between own limits and the default.
+- Coming within the soft limit clears the deadline, even if it's by giving a file away for a moment.
+  So to give someone fresh grace, raise their soft limit to their usage and put it back. Setting their
+  limits to none may not do it, since that puts them on the default.
 - A deadline is compared with the time that the caller passes, so a clock that's set back gives more
   time.
 - Receiving a file is growth, and can be refused or start a clock. An owner who stays the same isn't
@@ -41,8 +43,14 @@
   user and the group. For one owner, blocks come before files, and the hard limit before grace.
 - Overwriting a block is never refused. Holes cost nothing, but written zeros take blocks. A write of
   no bytes doesn't extend a file.
-- A repair records what was counted even if that's over a hard limit. It keeps limits, and a deadline
-  if the owner is still over the soft limit.
-- An owner with no usage and no limits has no record.
+- A repair records what was counted even if that's over a hard limit. It keeps limits, defaults and
+  marks, and a deadline if the owner is still over the soft limit.
+- A restore takes the saved defaults, marks and deadlines, and not the live ones. So old books can give
+  fresh grace to someone whose grace had run out, or bring back a deadline that had been cleared.
+- A repair and a restore both hold an owner whom the recount discovers to the default.
+- An owner is listed, and has a record, exactly when they have usage, limits of their own or the mark.
+- The tree is saved whole, and never updated in place. A lookup on disk doesn't check the whole tree.
+- Books from before there were defaults still load and can be looked up, with no defaults and no
+  marks. Books that have neither are still saved in that form, and the older program refuses the rest.
 - The checksum catches damage, and not forgery. Nothing shows who wrote the books.
 - Only the books are saved. The simulated disk and its files live in memory.
