@@ -4,7 +4,10 @@
 
 pub module
 
-import ./quota { Grace, Ledger, Limits, Mismatch, NotCharged, Owner, Owners, Refused, Tally, Usage }
+import ./quota {
+  Defaults, Grace, Ledger, Limits, Mismatch, NotCharged, Owner, OwnerKind, Owners, Refused, Tally,
+  Usage,
+}
 import ./storage/block_map { BlockMap, Spot }
 import ./storage/disk { Disk }
 
@@ -60,6 +63,7 @@ pub fn FileSystem.new(
   grace: Grace = Grace {},
 ) -> FileSystem {
   claim result.ledger.grace == grace and result.free_blocks() == block_count
+  claim result.ledger.defaults == Defaults {}
   claim every owner: Owner { result.ledger.account(owner).is_blank() }
 
   FileSystem {
@@ -80,10 +84,11 @@ pub fn FileSystem.max_file_size(self) -> Size { block_map.max_blocks(@device) * 
 pub fn FileSystem.stat(self, id: FileId) -> File? { try @files.get(id) }
 
 pub fn FileSystem.set_limits(edit self, owner: Owner, limits: Limits, now: Moment) {
+  claim @ledger.defaults == old @ledger.defaults
   claim every each: Owner {
     before = (old @ledger).account(each)
     if each == owner {
-      @ledger.account(each).limits() == limits
+      @ledger.account(each).own_limits() == limits
         and @ledger.account(each).keeps_time(before, @ledger.grace, now)
     } else {
       @ledger.account(each) == before
@@ -93,8 +98,17 @@ pub fn FileSystem.set_limits(edit self, owner: Owner, limits: Limits, now: Momen
   @ledger.set_limits(owner, limits, now)
 }
 
+pub fn FileSystem.set_default(edit self, kind: OwnerKind, limits: Limits, now: Moment) {
+  claim @ledger.defaults.users == if kind is :users { limits } else { old @ledger.defaults.users }
+  claim @ledger.defaults.groups
+    == if kind is :groups { limits } else { old @ledger.defaults.groups }
+  claim @ledger.has_only_new_default(old @ledger, kind, now)
+
+  @ledger.set_default(kind, limits, now)
+}
+
 pub fn FileSystem.set_grace(edit self, grace: Grace) {
-  claim @ledger.grace == grace
+  claim @ledger.grace == grace and @ledger.defaults == old @ledger.defaults
   claim every owner: Owner { @ledger.account(owner) == (old @ledger).account(owner) }
 
   @ledger.set_grace(grace)

@@ -13,11 +13,13 @@ import ./books/tally
 import ./books/tree { Tree }
 
 pub type Owner = account.Owner
+pub type OwnerKind = account.OwnerKind
 pub type Owners = account.Owners
 pub type Resource = account.Resource
 pub type Usage = account.Usage
 pub type Limit = meter.Limit
 pub type Limits = account.Limits
+pub type Defaults = account.Defaults
 pub type GracePeriod = meter.GracePeriod
 pub type Grace = account.Grace
 pub type Meter = meter.Meter
@@ -30,31 +32,41 @@ pub type Overflow = tally.Overflow
 pub type Image = image.Image
 pub type Damaged = image.Damaged
 
-pub type Ledger { users: Tree<Account>, groups: Tree<Account>, pub readonly grace: Grace }
+pub type Ledger {
+  users: Tree<Account>,
+  groups: Tree<Account>,
+  pub readonly grace: Grace,
+  pub readonly defaults: Defaults = Defaults {},
+}
   claim @users.is_valid() and @groups.is_valid()
   claim has_no_blanks(@users) and has_no_blanks(@groups)
+  claim are_under(@users, @defaults.users) and are_under(@groups, @defaults.groups)
   claim every pub method except [set_grace] { @grace == old @grace }
+  claim every pub method except [set_default] { @defaults == old @defaults }
 
 pub fn Ledger.new(grace: Grace = Grace {}) -> Ledger {
-  claim result.grace == grace
+  claim result.grace == grace and result.defaults == Defaults {}
   claim every owner: Owner { result.account(owner) == Account {} }
 
   Ledger { users: Tree.new(), groups: Tree.new(), grace }
 }
 
-// Returns an owner's usage, limits and deadlines. An unknown owner has a blank account.
+// Returns an owner's usage, limits and deadlines. An unknown owner uses nothing, and follows the
+// default.
 pub fn Ledger.account(self, owner: Owner) -> Account {
+  claim result.is_under(if owner is :user(_) { @defaults.users } else { @defaults.groups })
   claim never panics
   claim terminates
   claim Tree.get.calls.size == 1
 
   match owner {
-    :user(id) => @users.get(id) else Account {}
-    :group(id) => @groups.get(id) else Account {}
+    :user(id) => @users.get(id) else Account.blank(@defaults.users)
+    :group(id) => @groups.get(id) else Account.blank(@defaults.groups)
   }
 }
 
-// Lists the accounts that have any usage or limits: users and then groups, in order of id.
+// Lists the accounts that have any usage or limits of their own: users and then groups, in order of
+// id.
 pub fn Ledger.accounts(self) -> List<(Owner, Account)> {
   claim every entry in result { entry.1 == @account(entry.0) and not entry.1.is_blank() }
   claim every owner: Owner {
@@ -70,17 +82,42 @@ pub fn Ledger.accounts(self) -> List<(Owner, Account)> {
 }
 
 // Replaces an owner's limits, even with ones that they're already over. If that puts them over a
-// soft limit, their grace starts now. If they were over it already, their deadline stays.
+// soft limit, their grace starts now. If they were over it already, their deadline stays. A
+// resource that's given neither limit follows the default.
 pub fn Ledger.set_limits(edit self, owner: Owner, limits: Limits, now: Moment) {
   spec before = (old self).account(owner)
-  claim @account(owner).usage() == before.usage() and @account(owner).limits() == limits
+  claim @account(owner).usage() == before.usage() and @account(owner).own_limits() == limits
   claim @account(owner).keeps_time(before, @grace, now)
   claim every other: Owner {
     other == owner or @account(other) == (old self).account(other)
   }
 
-  current = @account(owner)
-  @store(owner, current.updated(current.usage(), limits, @grace, now))
+  @store(owner, @account(owner).with_terms(limits, @defaults.of(owner.kind()), @grace, now))
+}
+
+// Replaces the default for users or for groups. It acts at once on all who follow it, as setting
+// their limits would, so it takes time in proportion to the number of owners.
+pub fn Ledger.set_default(edit self, kind: OwnerKind, limits: Limits, now: Moment) {
+  claim @defaults.users == if kind is :users { limits } else { old @defaults.users }
+  claim @defaults.groups == if kind is :groups { limits } else { old @defaults.groups }
+  claim @has_only_new_default(old self, kind, now)
+
+  match kind {
+    :users => {
+      apply_default(edit @users, limits, @grace, now)
+      @defaults.users = limits
+    }
+    :groups => {
+      apply_default(edit @groups, limits, @grace, now)
+      @defaults.groups = limits
+    }
+  }
+}
+
+fn apply_default(edit accounts: Tree<Account>, default: Limits, grace: Grace, now: Moment) {
+  proved require accounts.is_valid()
+
+  accounts.map_values(stored => stored.with_terms(stored.own_limits(), default, grace, now))
 }
 
 // Sets the length of the grace periods that start from now on.
@@ -247,7 +284,7 @@ pub fn Ledger.repair(edit self, count: Tally, now: Moment) -> List<Mismatch> {
   claim every owner: Owner {
     before = (old self).account(owner)
     @account(owner).usage() == count.usage(owner)
-      and @account(owner).limits() == before.limits()
+      and @account(owner).has_terms_of(before)
       and @account(owner).keeps_time(before, @grace, now)
   }
 
@@ -257,7 +294,7 @@ pub fn Ledger.repair(edit self, count: Tally, now: Moment) -> List<Mismatch> {
       before = (old self).account(owner)
       if mismatches[..done].any(each => each.owner == owner) {
         @account(owner).usage() == count.usage(owner)
-          and @account(owner).limits() == before.limits()
+          and @account(owner).has_terms_of(before)
           and @account(owner).keeps_time(before, @grace, now)
       } else {
         @account(owner) == before
@@ -298,7 +335,8 @@ fn Ledger.released(self, owner: Owner, amount: Usage) -> Account fails NotCharge
 }
 
 fn Ledger.store(edit self, owner: Owner, updated: Account) {
-  claim @account(owner) == updated and @grace == old @grace
+  proved require updated.is_under(@defaults.of(owner.kind()))
+  claim @account(owner) == updated and @grace == old @grace and @defaults == old @defaults
   claim every other: Owner {
     other == owner or @account(other) == (old self).account(other)
   }
@@ -341,21 +379,38 @@ pub spec fn Ledger.is_fair_after(self, before: Ledger, now: Moment) -> Bool {
   }
 }
 
-// Whether these books have the limits and grace periods of earlier ones, and each deadline is the
-// one that was running there, or else a whole grace period from now.
+// Whether these books have the limits, defaults and grace periods of earlier ones, and each
+// deadline is the one that was running there, or else a whole grace period from now.
 pub spec fn Ledger.keeps_terms(self, before: Ledger, now: Moment) -> Bool {
-  @grace == before.grace and every owner: Owner {
-    @account(owner).limits() == before.account(owner).limits()
+  @grace == before.grace and @defaults == before.defaults and every owner: Owner {
+    @account(owner).has_terms_of(before.account(owner))
       and @account(owner).keeps_time(before.account(owner), @grace, now)
   }
 }
 
-// Whether these books have the limits and grace periods of earlier ones, and nobody has grown or
-// has a deadline that they didn't have there.
+// Whether these books have the limits, defaults and grace periods of earlier ones, and nobody has
+// grown or has a deadline that they didn't have there.
 pub spec fn Ledger.has_only_shrunk(self, before: Ledger) -> Bool {
-  @grace == before.grace and every owner: Owner {
-    @account(owner).blocks.has_only_shrunk(before.account(owner).blocks)
+  @grace == before.grace and @defaults == before.defaults and every owner: Owner {
+    @account(owner).has_terms_of(before.account(owner))
+      and @account(owner).blocks.has_only_shrunk(before.account(owner).blocks)
       and @account(owner).files.has_only_shrunk(before.account(owner).files)
+  }
+}
+
+// Whether a new default has touched only the limits and deadlines of those who follow it.
+pub spec fn Ledger.has_only_new_default(
+  self,
+  before: Ledger,
+  kind: OwnerKind,
+  now: Moment,
+) -> Bool {
+  @grace == before.grace and every owner: Owner {
+    if owner.kind() == kind {
+      @account(owner).keeps_its_own(before.account(owner), @grace, now)
+    } else {
+      @account(owner) == before.account(owner)
+    }
   }
 }
 
@@ -388,5 +443,13 @@ spec fn has_no_blanks(accounts: Tree<Account>) -> Bool {
 
   every id: u32 {
     if accounts.get(id) is some(stored) { not stored.is_blank() }
+  }
+}
+
+spec fn are_under(accounts: Tree<Account>, default: Limits) -> Bool {
+  require accounts.is_valid()
+
+  every id: u32 {
+    if accounts.get(id) is some(stored) { stored.is_under(default) }
   }
 }

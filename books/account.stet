@@ -8,6 +8,8 @@ import ./meter { GracePeriod, Limit, Meter, Reason }
 // other.
 pub type Owner = user(u32) | group(u32)
 
+pub type OwnerKind = users | groups
+
 // The user and the group who are both charged for a file.
 pub data Owners { user: u32, group: u32 }
 
@@ -16,10 +18,20 @@ pub type Resource = blocks | files
 pub data Usage { blocks: Size = 0, files: Size = 0 }
 pub data Limits { blocks: Limit = Limit {}, files: Limit = Limit {} }
 
+// The limits of each user, and of each group, who has none of their own.
+pub data Defaults { users: Limits = Limits {}, groups: Limits = Limits {} }
+
 // How long an owner may stay over each soft limit.
 pub data Grace { blocks: GracePeriod = 7 * 24h, files: GracePeriod = 7 * 24h }
 
-pub data Account { blocks: Meter = Meter(), files: Meter = Meter() }
+// Each meter has the limit that's in force, and doesn't know where that came from. So a default
+// binds in just the way that an owner's own limits do.
+pub data Account {
+  blocks: Meter = Meter(),
+  files: Meter = Meter(),
+  blocks_from_default: Bool = true,
+  files_from_default: Bool = true,
+}
 
 // Growth was refused, on account of this owner and this resource.
 pub data Refused { owner: Owner, resource: Resource, reason: Reason }
@@ -50,12 +62,43 @@ pub NotCharged is Shown {
   fn text(self) -> Text { "{@owner} was never charged that much" }
 }
 
+pub fn Owner.kind(self) -> OwnerKind {
+  match self {
+    :user(_) => :users
+    :group(_) => :groups
+  }
+}
+
+pub fn Defaults.of(self, kind: OwnerKind) -> Limits {
+  match kind {
+    :users => @users
+    :groups => @groups
+  }
+}
+
+// Returns the account of an owner who has no record.
+pub fn Account.blank(default: Limits) -> Account {
+  claim result.is_blank() and result.is_under(default)
+
+  Account { blocks: Meter(default.blocks), files: Meter(default.files) }
+}
+
 pub fn Account.usage(self) -> Usage { Usage { blocks: @blocks.used, files: @files.used } }
 
+// Returns the limits in force. Passing these to `set_limits` would make a default's limits the
+// owner's own, so to change just one of an owner's limits, start from `own_limits`.
 pub fn Account.limits(self) -> Limits { Limits { blocks: @blocks.limit, files: @files.limit } }
 
-// An account with no usage and no limits needs no record.
-pub fn Account.is_blank(self) -> Bool { @usage() == Usage {} and @limits() == Limits {} }
+// Returns the limits that the owner was given.
+pub fn Account.own_limits(self) -> Limits {
+  Limits {
+    blocks: if @blocks_from_default { Limit {} } else { @blocks.limit },
+    files: if @files_from_default { Limit {} } else { @files.limit },
+  }
+}
+
+// An account with no usage and no limits of its own needs no record.
+pub fn Account.is_blank(self) -> Bool { @usage() == Usage {} and @own_limits() == Limits {} }
 
 // Returns the account with `amount` added, if both of its meters allow that.
 pub fn Account.charged(self, owner: Owner, amount: Usage, grace: Grace, now: Moment) -> Account
@@ -91,15 +134,66 @@ pub fn Account.released(self, owner: Owner, amount: Usage) -> Account fails NotC
   account
 }
 
-// Returns the account with another usage and limits, whether or not they allow that usage.
+// Returns the account with another usage and limits in force, whether or not they allow that usage.
 pub fn Account.updated(self, usage: Usage, limits: Limits, grace: Grace, now: Moment) -> Account {
   claim result.usage() == usage and result.limits() == limits
   claim result.keeps_time(self, grace, now)
 
   Account {
+    ..self,
     blocks: @blocks.updated(usage.blocks, limits.blocks, grace.blocks, now),
     files: @files.updated(usage.files, limits.files, grace.files, now),
   }
+}
+
+// Returns the account with these limits of its own, and the default's for a resource that has none.
+pub fn Account.with_terms(
+  self,
+  own: Limits,
+  default: Limits,
+  grace: Grace,
+  now: Moment,
+) -> Account {
+  claim result.own_limits() == own and result.is_under(default)
+  claim result.usage() == @usage() and result.keeps_time(self, grace, now)
+
+  blocks_from_default = follows_default(own.blocks)
+  files_from_default = follows_default(own.files)
+  limits = Limits {
+    blocks: if blocks_from_default { default.blocks } else { own.blocks },
+    files: if files_from_default { default.files } else { own.files },
+  }
+
+  Account { ..@updated(@usage(), limits, grace, now), blocks_from_default, files_from_default }
+}
+
+internal fn follows_default(own: Limit) -> Bool { own == Limit {} }
+
+// Whether the limits in force are the default's for just those resources that were given neither
+// limit, and the owner's own for the rest.
+pub spec fn Account.is_under(self, default: Limits) -> Bool {
+  own = @own_limits()
+  @blocks_from_default == (own.blocks.soft is none and own.blocks.hard is none)
+    and @files_from_default == (own.files.soft is none and own.files.hard is none)
+    and @blocks.limit == (if @blocks_from_default { default.blocks } else { own.blocks })
+    and @files.limit == (if @files_from_default { default.files } else { own.files })
+}
+
+// Whether this has an earlier account's limits, and from the same source.
+pub spec fn Account.has_terms_of(self, before: Account) -> Bool {
+  @limits() == before.limits()
+    and @blocks_from_default == before.blocks_from_default
+    and @files_from_default == before.files_from_default
+}
+
+// Whether this is what a change of default may make of an earlier account: the same usage and own
+// limits, no deadline moved, and nothing else changed for a resource that doesn't follow it.
+pub spec fn Account.keeps_its_own(self, before: Account, grace: Grace, now: Moment) -> Bool {
+  @usage() == before.usage()
+    and @own_limits() == before.own_limits()
+    and @keeps_time(before, grace, now)
+    and (before.blocks_from_default or @blocks == before.blocks)
+    and (before.files_from_default or @files == before.files)
 }
 
 pub spec fn Account.allows(self, amount: Usage, grace: Grace, now: Moment) -> Bool {
@@ -133,7 +227,7 @@ pub spec fn Account.has_gained(
   now: Moment,
 ) -> Bool {
   @usage().is_sum_of(before.usage(), amount)
-    and @limits() == before.limits()
+    and @has_terms_of(before)
     and @keeps_time(before, grace, now)
 }
 
@@ -141,7 +235,7 @@ pub spec fn Account.has_gained(
 // deadline.
 pub spec fn Account.has_lost(self, before: Account, amount: Usage) -> Bool {
   before.usage().is_sum_of(@usage(), amount)
-    and @limits() == before.limits()
+    and @has_terms_of(before)
     and (@blocks.deadline is none or @blocks.deadline == before.blocks.deadline)
     and (@files.deadline is none or @files.deadline == before.files.deadline)
 }

@@ -25,8 +25,8 @@ pub type Meter {
 
 pub Meter is Equal
 
-// Returns the meter of an owner who uses nothing and has no limits.
-pub fn Meter.new() -> Meter { Meter {} }
+// Returns the meter of an owner who uses nothing.
+pub fn Meter.new(limit: Limit = Limit {}) -> Meter { Meter { limit } }
 
 // Rebuilds a saved meter. Returns none if its deadline doesn't go with its usage.
 internal fn Meter.restore(used: Size, limit: Limit, deadline: Moment?) -> Meter? {

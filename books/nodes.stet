@@ -14,7 +14,7 @@
 //   2 bytes   a bit for each digit that has a child
 //   the rest  for each child, in order of digit, how far before the branch it starts
 import leb128
-import ./account { Account }
+import ./account { Account, follows_default }
 import ./digits { Position, digit_at, first_difference, radix }
 import ./meter { Limit, Meter }
 import ./tree { Leaf }
@@ -103,7 +103,14 @@ pub fn read_node(bytes: [u8], edit at: Int) -> Node? {
     at += 5
     blocks = try read_meter(bytes, head, edit at)
     files = try read_meter(bytes, head >> flags_per_meter, edit at)
-    return :record(Leaf { id, value: Account { blocks, files } })
+    value = Account {
+      blocks,
+      files,
+      blocks_from_default: follows_default(blocks.limit),
+      files_from_default: follows_default(files.limit),
+    }
+
+    return :record(Leaf { id, value })
   }
 
   digits = try bytes.le16(at + 1)

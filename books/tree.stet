@@ -148,6 +148,15 @@ fn Tree.insert(edit self, id: u32, value: T) {
   }
 }
 
+// Replaces each value with what `change` returns for it.
+pub fn Tree.map_values(edit self, change: pure fn(T) -> T) {
+  proved require @is_valid()
+  claim @is_valid()
+  claim every id: u32 { identical(@get(id), (old self).get(id).map(change)) }
+
+  for edit leaf in @leaves { leaf.value = change(leaf.value) }
+}
+
 // Removes an id's value, if it has one.
 pub fn Tree.remove(edit self, id: u32) {
   proved require @is_valid()
