@@ -89,6 +89,7 @@ pub fn FileSystem.set_limits(edit self, owner: Owner, limits: Limits, now: Momen
     before = (old @ledger).account(each)
     if each == owner {
       @ledger.account(each).own_limits() == limits
+        and @ledger.account(each).is_exempt == before.is_exempt
         and @ledger.account(each).keeps_time(before, @ledger.grace, now)
     } else {
       @ledger.account(each) == before
@@ -96,6 +97,13 @@ pub fn FileSystem.set_limits(edit self, owner: Owner, limits: Limits, now: Momen
   }
 
   @ledger.set_limits(owner, limits, now)
+}
+
+pub fn FileSystem.set_exempt(edit self, owner: Owner, is_exempt: Bool, now: Moment) {
+  claim @ledger.account(owner).is_exempt == is_exempt
+  claim @ledger.has_only_new_mark(old @ledger, owner, now)
+
+  @ledger.set_exempt(owner, is_exempt, now)
 }
 
 pub fn FileSystem.set_default(edit self, kind: OwnerKind, limits: Limits, now: Moment) {

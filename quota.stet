@@ -65,8 +65,8 @@ pub fn Ledger.account(self, owner: Owner) -> Account {
   }
 }
 
-// Lists the accounts that have any usage or limits of their own: users and then groups, in order of
-// id.
+// Lists the accounts that have usage, limits of their own or the mark: users and then groups, in
+// order of id.
 pub fn Ledger.accounts(self) -> List<(Owner, Account)> {
   claim every entry in result { entry.1 == @account(entry.0) and not entry.1.is_blank() }
   claim every owner: Owner {
@@ -87,12 +87,26 @@ pub fn Ledger.accounts(self) -> List<(Owner, Account)> {
 pub fn Ledger.set_limits(edit self, owner: Owner, limits: Limits, now: Moment) {
   spec before = (old self).account(owner)
   claim @account(owner).usage() == before.usage() and @account(owner).own_limits() == limits
+  claim @account(owner).is_exempt == before.is_exempt
   claim @account(owner).keeps_time(before, @grace, now)
   claim every other: Owner {
     other == owner or @account(other) == (old self).account(other)
   }
 
-  @store(owner, @account(owner).with_terms(limits, @defaults.of(owner.kind()), @grace, now))
+  @set_terms(owner, limits, @account(owner).is_exempt, now)
+}
+
+// Marks an owner as following no default, or takes the mark off. Any limits of their own still
+// bind. It acts at once, as setting their limits would.
+pub fn Ledger.set_exempt(edit self, owner: Owner, is_exempt: Bool, now: Moment) {
+  claim @account(owner).is_exempt == is_exempt
+  claim @has_only_new_mark(old self, owner, now)
+
+  @set_terms(owner, @account(owner).own_limits(), is_exempt, now)
+}
+
+fn Ledger.set_terms(edit self, owner: Owner, own: Limits, is_exempt: Bool, now: Moment) {
+  @store(owner, @account(owner).with_terms(own, is_exempt, @defaults.of(owner.kind()), @grace, now))
 }
 
 // Replaces the default for users or for groups. It acts at once on all who follow it, as setting
@@ -117,7 +131,9 @@ pub fn Ledger.set_default(edit self, kind: OwnerKind, limits: Limits, now: Momen
 fn apply_default(edit accounts: Tree<Account>, default: Limits, grace: Grace, now: Moment) {
   proved require accounts.is_valid()
 
-  accounts.map_values(stored => stored.with_terms(stored.own_limits(), default, grace, now))
+  accounts.map_values(
+    stored => stored.with_terms(stored.own_limits(), stored.is_exempt, default, grace, now)
+  )
 }
 
 // Sets the length of the grace periods that start from now on.
@@ -379,7 +395,7 @@ pub spec fn Ledger.is_fair_after(self, before: Ledger, now: Moment) -> Bool {
   }
 }
 
-// Whether these books have the limits, defaults and grace periods of earlier ones, and each
+// Whether these books have the limits, defaults, marks and grace periods of earlier ones, and each
 // deadline is the one that was running there, or else a whole grace period from now.
 pub spec fn Ledger.keeps_terms(self, before: Ledger, now: Moment) -> Bool {
   @grace == before.grace and @defaults == before.defaults and every owner: Owner {
@@ -388,8 +404,8 @@ pub spec fn Ledger.keeps_terms(self, before: Ledger, now: Moment) -> Bool {
   }
 }
 
-// Whether these books have the limits, defaults and grace periods of earlier ones, and nobody has
-// grown or has a deadline that they didn't have there.
+// Whether these books have the limits, defaults, marks and grace periods of earlier ones, and
+// nobody has grown or has a deadline that they didn't have there.
 pub spec fn Ledger.has_only_shrunk(self, before: Ledger) -> Bool {
   @grace == before.grace and @defaults == before.defaults and every owner: Owner {
     @account(owner).has_terms_of(before.account(owner))
@@ -412,6 +428,17 @@ pub spec fn Ledger.has_only_new_default(
       @account(owner) == before.account(owner)
     }
   }
+}
+
+// Whether a change of one owner's mark has kept their usage and own limits, moved no deadline, and
+// touched nobody else.
+pub spec fn Ledger.has_only_new_mark(self, before: Ledger, owner: Owner, now: Moment) -> Bool {
+  @grace == before.grace
+    and @defaults == before.defaults
+    and @account(owner).usage() == before.account(owner).usage()
+    and @account(owner).own_limits() == before.account(owner).own_limits()
+    and @account(owner).keeps_time(before.account(owner), @grace, now)
+    and every other: Owner { other == owner or @account(other) == before.account(other) }
 }
 
 // Whether a list has each owner whose usage differs from a count, once, with both figures.

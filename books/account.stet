@@ -31,6 +31,7 @@ pub data Account {
   files: Meter = Meter(),
   blocks_from_default: Bool = true,
   files_from_default: Bool = true,
+  is_exempt: Bool = false,
 }
 
 // Growth was refused, on account of this owner and this resource.
@@ -97,8 +98,10 @@ pub fn Account.own_limits(self) -> Limits {
   }
 }
 
-// An account with no usage and no limits of its own needs no record.
-pub fn Account.is_blank(self) -> Bool { @usage() == Usage {} and @own_limits() == Limits {} }
+// An account with no usage, no limits of its own and no mark needs no record.
+pub fn Account.is_blank(self) -> Bool {
+  @usage() == Usage {} and @own_limits() == Limits {} and not @is_exempt
+}
 
 // Returns the account with `amount` added, if both of its meters allow that.
 pub fn Account.charged(self, owner: Owner, amount: Usage, grace: Grace, now: Moment) -> Account
@@ -146,51 +149,64 @@ pub fn Account.updated(self, usage: Usage, limits: Limits, grace: Grace, now: Mo
   }
 }
 
-// Returns the account with these limits of its own, and the default's for a resource that has none.
+// Returns the account with these limits of its own and this mark, and with the default's limits
+// wherever it then follows the default.
 pub fn Account.with_terms(
   self,
   own: Limits,
+  is_exempt: Bool,
   default: Limits,
   grace: Grace,
   now: Moment,
 ) -> Account {
-  claim result.own_limits() == own and result.is_under(default)
+  claim result.own_limits() == own and result.is_exempt == is_exempt and result.is_under(default)
   claim result.usage() == @usage() and result.keeps_time(self, grace, now)
 
-  blocks_from_default = follows_default(own.blocks)
-  files_from_default = follows_default(own.files)
+  blocks_from_default = follows_default(own.blocks, is_exempt)
+  files_from_default = follows_default(own.files, is_exempt)
   limits = Limits {
     blocks: if blocks_from_default { default.blocks } else { own.blocks },
     files: if files_from_default { default.files } else { own.files },
   }
 
-  Account { ..@updated(@usage(), limits, grace, now), blocks_from_default, files_from_default }
+  Account {
+    ..@updated(@usage(), limits, grace, now),
+    blocks_from_default,
+    files_from_default,
+    is_exempt,
+  }
 }
 
-internal fn follows_default(own: Limit) -> Bool { own == Limit {} }
+internal fn follows_default(own: Limit, is_exempt: Bool) -> Bool {
+  own == Limit {} and not is_exempt
+}
 
 // Whether the limits in force are the default's for just those resources that were given neither
-// limit, and the owner's own for the rest.
+// limit, unless the owner is exempt, and otherwise the owner's own.
 pub spec fn Account.is_under(self, default: Limits) -> Bool {
   own = @own_limits()
-  @blocks_from_default == (own.blocks.soft is none and own.blocks.hard is none)
-    and @files_from_default == (own.files.soft is none and own.files.hard is none)
+  @blocks_from_default == (own.blocks.soft is none and own.blocks.hard is none and not @is_exempt)
+    and @files_from_default
+      == (own.files.soft is none and own.files.hard is none and not @is_exempt)
     and @blocks.limit == (if @blocks_from_default { default.blocks } else { own.blocks })
     and @files.limit == (if @files_from_default { default.files } else { own.files })
 }
 
-// Whether this has an earlier account's limits, and from the same source.
+// Whether this has an earlier account's limits, from the same source, and its mark.
 pub spec fn Account.has_terms_of(self, before: Account) -> Bool {
   @limits() == before.limits()
     and @blocks_from_default == before.blocks_from_default
     and @files_from_default == before.files_from_default
+    and @is_exempt == before.is_exempt
 }
 
-// Whether this is what a change of default may make of an earlier account: the same usage and own
-// limits, no deadline moved, and nothing else changed for a resource that doesn't follow it.
+// Whether this is what a change of default may make of an earlier account: the same usage, own
+// limits and mark, no deadline moved, and nothing else changed for a resource that doesn't follow
+// it.
 pub spec fn Account.keeps_its_own(self, before: Account, grace: Grace, now: Moment) -> Bool {
   @usage() == before.usage()
     and @own_limits() == before.own_limits()
+    and @is_exempt == before.is_exempt
     and @keeps_time(before, grace, now)
     and (before.blocks_from_default or @blocks == before.blocks)
     and (before.files_from_default or @files == before.files)

@@ -106,8 +106,8 @@ pub fn read_node(bytes: [u8], edit at: Int) -> Node? {
     value = Account {
       blocks,
       files,
-      blocks_from_default: follows_default(blocks.limit),
-      files_from_default: follows_default(files.limit),
+      blocks_from_default: follows_default(blocks.limit, false),
+      files_from_default: follows_default(files.limit, false),
     }
 
     return :record(Leaf { id, value })

@@ -1,5 +1,7 @@
-// Default limits, as a program that imports the package sees them.
-import quota { Defaults, Ledger, Limit, Limits, Owner, Owners, Refused, Tally, Usage }
+// Default limits and exempt owners, as a program that imports the package sees them.
+import quota {
+  Account, Defaults, Ledger, Limit, Limits, Owner, OwnerKind, Owners, Refused, Tally, Usage,
+}
 import quota/filesystem { FileSystem }
 
 const soft_10_hard_20 = Limit { soft: 10, hard: 20 }
@@ -129,4 +131,53 @@ test "a repair keeps the default, and holds an owner whom it discovers to it" {
   found = ledger.account(:user(2))
   expect found.blocks.limit == soft_10_hard_20 and found.blocks_from_default
   expect found.blocks.used == 30 and found.blocks.deadline == day(8)
+}
+
+test "an exempt user follows no default, but their group's limit still binds" {
+  root = Owners { user: 0, group: 9 }
+  var ledger = Ledger()
+  ledger.set_default(:users, on_blocks(soft_10_hard_20), day(0))
+  ledger.set_limits(:group(9), on_blocks(Limit { hard: 600 }), day(0))
+  expect ledger.charge(root, blocks(21), day(0)) fails Refused {
+    owner: :user(0),
+    resource: :blocks,
+    reason: :hard_limit,
+  }
+
+  ledger.set_exempt(:user(0), true, day(0))
+  expect listed(ledger) == [:user(0), :group(9)]
+  ledger.charge(root, blocks(500), day(0))
+  expect deadline(ledger, 0) is none
+  expect ledger.charge(root, blocks(101), day(0)) fails Refused {
+    owner: :group(9),
+    resource: :blocks,
+    reason: :hard_limit,
+  }
+
+  ledger.set_exempt(:user(0), false, day(2))
+  expect deadline(ledger, 0) == day(9)
+  ledger.release(root, blocks(500))
+  expect listed(ledger) == [:group(9)]
+}
+
+test "a mark stops only the default's clock, and outlasts new limits, defaults and a repair" {
+  (owner, kind) = each((Owner.user(1), OwnerKind.users), (:group(100), :groups))
+  on_both = Limits { blocks: Limit { soft: 0 }, files: Limit { soft: 0 } }
+  var ledger = Ledger()
+  ledger.set_default(kind, on_both, day(0))
+  ledger.set_limits(owner, on_blocks(soft_10_hard_20), day(0))
+  ledger.charge(user(1), Usage { blocks: 15, files: 1 }, day(0))
+
+  ledger.set_exempt(owner, true, day(1))
+  marked = ledger.account(owner)
+  expect marked.limits() == on_blocks(soft_10_hard_20) and not marked.files_from_default
+  expect marked.blocks.deadline == day(7) and marked.files.deadline is none
+  expect ledger.check(user(1), blocks(6), day(1)) fails Refused { reason: :hard_limit, .. }
+
+  ledger.set_limits(owner, Limits {}, day(2))
+  ledger.set_default(kind, on_both, day(2))
+  _ = ledger.repair(Tally(), day(2))
+  expect listed(ledger) == [owner]
+  expect ledger.account(owner)
+    == Account { blocks_from_default: false, files_from_default: false, is_exempt: true }
 }
