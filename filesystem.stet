@@ -264,8 +264,9 @@ pub fn FileSystem.audit(self) -> List<Mismatch> {
   @ledger.audit(@recount())
 }
 
-// Switches to other books, such as saved ones, with their limits, deadlines and grace periods.
-// Their usage may be out of date, so it's corrected by a recount, and the corrections are returned.
+// Switches to other books, such as saved ones, with their limits, defaults, marks, deadlines and
+// grace periods. Their usage may be out of date, so it's corrected by a recount, and the
+// corrections are returned.
 pub fn FileSystem.restore(edit self, take ledger: Ledger, now: Moment) -> List<Mismatch> {
   claim @ledger.keeps_terms(ledger, now)
 

@@ -325,14 +325,22 @@ pub fn Ledger.repair(edit self, count: Tally, now: Moment) -> List<Mismatch> {
 }
 
 // Returns the books in their on-disk form. Equal books give equal bytes, however they came about.
-pub fn Ledger.save(self) -> List<u8> { image.write(@grace, @users.sorted(), @groups.sorted()) }
+pub fn Ledger.save(self) -> List<u8> {
+  image.write(@grace, @defaults, @users.sorted(), @groups.sorted())
+}
 
 // Reads what `save` returned. It accepts nothing else.
 pub fn Ledger.load(bytes: [u8]) -> Ledger fails Damaged {
   claim if succeeds { result.save() == bytes }
 
   saved = Image.open(bytes)
-  var ledger = Ledger(saved.grace)
+  var ledger = Ledger {
+    users: Tree.new(),
+    groups: Tree.new(),
+    grace: saved.grace,
+    defaults: saved.defaults,
+  }
+
   image.each_record(saved, (owner, stored) => ledger.store(owner, stored))
 
   // This one comparison finds any record that's repeated or misplaced, and any link that's wrong.

@@ -1,22 +1,27 @@
-// The books on disk. nodes.stet describes the trees' nodes.
+// The books on disk. nodes.stet describes the defaults and the trees' nodes.
 //
-//   4 bytes   "QTR1"
+//   4 bytes   "QTR1" or "QTR2"
 //   16 bytes  the grace periods for blocks and for files, in microseconds
 //   16 bytes  the offsets of the roots of the users' tree and the groups', or 0 if a tree is empty
+//   any size  only in QTR2, the users' default and then the groups'
 //   any size  the users' nodes, and then the groups'
 //   4 bytes   the CRC-32 of all that comes before
+//
+// Books are QTR2 exactly when they have a default or a mark. So each set of books has one form, and
+// a program that only knows QTR1 refuses those that it would misread.
 import crc
-import ./account { Account, Grace, Owner }
+import ./account { Account, Defaults, Grace, Owner }
 import ./digits { digit_count }
 import ./meter { GracePeriod }
 import ./nodes { Record }
 
-const magic = "QTR1"
+const magic_1 = "QTR1"
+const magic_2 = "QTR2"
 const block_grace_at = 4
 const file_grace_at = 12
 const user_root_at = 20
 const group_root_at = 28
-const header_size = 36
+const fixed_header_size = 36
 const checksum_size = 4
 const no_root = 0
 
@@ -34,16 +39,25 @@ pub Damaged is Shown {
 }
 
 // Each list of records has to be in order of id.
-pub fn write(grace: Grace, users: [Record], groups: [Record]) -> List<u8> {
-  var out = List.filled(header_size, u8(0))
+pub fn write(grace: Grace, defaults: Defaults, users: [Record], groups: [Record]) -> List<u8> {
+  is_version_2 = defaults != Defaults {} or has_marks(users) or has_marks(groups)
+  magic = if is_version_2 { magic_2 } else { magic_1 }
+  var out = List.filled(fixed_header_size, u8(0))
   out[..magic.size].copy_from(magic)
   out.store_le64(block_grace_at, u64(grace.blocks.micros()))
   out.store_le64(file_grace_at, u64(grace.files.micros()))
+  if is_version_2 {
+    nodes.write_default(defaults.users, edit out)
+    nodes.write_default(defaults.groups, edit out)
+  }
+
   write_tree(users, user_root_at, edit out)
   write_tree(groups, group_root_at, edit out)
   out.put_le32(crc.crc32(0, out))
   out
 }
+
+fn has_marks(records: [Record]) -> Bool { records.any(record => record.value.is_exempt) }
 
 fn write_tree(records: [Record], root_at: Size, edit out: List<u8>) {
   root = if records.is_empty() { no_root } else { nodes.write_tree(records, edit out) }
@@ -51,25 +65,40 @@ fn write_tree(records: [Record], root_at: Size, edit out: List<u8>) {
 }
 
 // Saved books whose checksum has been verified. It borrows their bytes.
-pub type Image { body: [u8], pub readonly grace: Grace, user_root: Size, group_root: Size }
+pub type Image {
+  body: [u8],
+  pub readonly grace: Grace,
+  pub readonly defaults: Defaults,
+  header_size: Size,
+  user_root: Size,
+  group_root: Size,
+}
 
 pub fn Image.open(bytes: [u8]) -> Image fails Damaged {
   claim never panics
 
-  if not bytes.starts_with(magic) { fail :not_a_ledger }
-  if bytes.size < header_size + checksum_size { fail :bad_checksum }
+  if not (bytes.starts_with(magic_1) or bytes.starts_with(magic_2)) { fail :not_a_ledger }
+  if bytes.size < fixed_header_size + checksum_size { fail :bad_checksum }
   body = bytes[..bytes.size - checksum_size]
   if crc.crc32(0, body) != bytes.load_le32(body.size) { fail :bad_checksum }
   read_header(body) else fail :malformed
 }
 
 fn read_header(body: [u8]) -> Image? {
+  var at: Int = fixed_header_size, defaults = Defaults {}
+  if body.starts_with(magic_2) {
+    defaults.users = try nodes.read_default(body, edit at)
+    defaults.groups = try nodes.read_default(body, edit at)
+  }
+
   Image {
     body,
     grace: Grace {
       blocks: try read_period(body, block_grace_at),
       files: try read_period(body, file_grace_at),
     },
+    defaults,
+    header_size: try Size.of(at),
     user_root: try Size.of(try body.le64(user_root_at)),
     group_root: try Size.of(try body.le64(group_root_at)),
   }
@@ -85,22 +114,26 @@ pub fn Image.account(self, owner: Owner) -> Account fails Damaged {
   claim never panics
   claim never allocates
   claim nodes.read_node.calls.size <= 9
+  claim if succeeds {
+    result.is_under(if owner is :user(_) { @defaults.users } else { @defaults.groups })
+  }
 
   (root, id) = match owner {
     :user(user) => (@user_root, user)
     :group(group) => (@group_root, group)
   }
 
-  if root == no_root { return Account {} }
+  default = @defaults.of(owner.kind())
+  if root == no_root { return Account.blank(default) }
   var start: Size = root
   for _ in 0..=digit_count {
     var at: Int = start
-    node = nodes.read_node(@body, edit at) else fail :malformed
+    node = nodes.read_node(@body, default, edit at) else fail :malformed
     match node {
-      :record(record) => return if record.id == id { record.value } else { Account {} }
+      :record(record) => return if record.id == id { record.value } else { Account.blank(default) }
       :branch(branch) => {
-        distance = branch.distance_to(id) else return Account {}
-        if distance > start - header_size { fail :malformed }
+        distance = branch.distance_to(id) else return Account.blank(default)
+        if distance > start - @header_size { fail :malformed }
         start -= Int(distance)
       }
     }
@@ -111,12 +144,13 @@ pub fn Image.account(self, owner: Owner) -> Account fails Damaged {
 
 // Visits the records in the order they were written, without following any links.
 pub fn each_record(image: Image, visit: fn(Owner, Account)) fails Damaged {
-  var at = header_size
+  var at: Int = image.header_size
   while at < image.body.size {
     decreases image.body.size - at
 
     is_user = at <= image.user_root
-    node = nodes.read_node(image.body, edit at) else fail :malformed
+    default = if is_user { image.defaults.users } else { image.defaults.groups }
+    node = nodes.read_node(image.body, default, edit at) else fail :malformed
     if node is :record(record) {
       visit(if is_user { :user(record.id) } else { :group(record.id) }, record.value)
     }

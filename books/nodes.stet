@@ -2,24 +2,30 @@
 // are little-endian, and a varint is LEB128.
 //
 // A record:
-//   1 byte    0, 0, and then three flags for files and three for blocks, which say whether the meter
-//             has a deadline, a hard limit and a soft limit (highest bit first)
+//   1 byte    0, whether the owner is exempt, and then three flags for files and three for blocks,
+//             which say whether there's a deadline, a hard limit and a soft limit (highest bit first)
 //   4 bytes   the id
 //   varints   for blocks and then files: the usage, and those that it has of the soft limit, the
 //             hard limit and the deadline (zigzag, in microseconds since 1970)
+// The limits are the owner's own. Those in force follow from them, the mark and the default.
 //
 // A branch:
 //   1 byte    1, 0, three bits for the width of a distance less one, and three for the position of
 //             the digit that picks a child
 //   2 bytes   a bit for each digit that has a child
 //   the rest  for each child, in order of digit, how far before the branch it starts
+//
+// A default, which goes in the header, for blocks and then files:
+//   1 byte    a record's flags for a hard limit and a soft limit
+//   varints   those that it has of the soft limit and the hard limit
 import leb128
-import ./account { Account, follows_default }
+import ./account { Account, Limits, follows_default }
 import ./digits { Position, digit_at, first_difference, radix }
 import ./meter { Limit, Meter }
 import ./tree { Leaf }
 
 const is_branch: u8 = 0x80
+const has_mark: u8 = 0x40
 const has_soft: u8 = 1
 const has_hard: u8 = 2
 const has_deadline: u8 = 4
@@ -69,47 +75,65 @@ fn write_branch(position: Position, digits: u16, children: [Int], edit out: List
 
 fn write_record(record: Record, edit out: List<u8>) -> Size {
   start = out.size
-  out.push(flags_of(record.value.blocks) | (flags_of(record.value.files) << flags_per_meter))
+  stored = record.value
+  own = stored.own_limits()
+  mark = if stored.is_exempt { has_mark } else { 0 }
+  out.push(
+    mark
+      | meter_flags(stored.blocks, own.blocks)
+      | (meter_flags(stored.files, own.files) << flags_per_meter)
+  )
   out.put_le32(record.id)
-  write_meter(record.value.blocks, edit out)
-  write_meter(record.value.files, edit out)
+  write_meter(stored.blocks, own.blocks, edit out)
+  write_meter(stored.files, own.files, edit out)
   start
 }
 
-fn flags_of(gauge: Meter) -> u8 {
+pub fn write_default(default: Limits, edit out: List<u8>) {
+  for limit in [default.blocks, default.files] {
+    out.push(limit_flags(limit))
+    write_limit(limit, edit out)
+  }
+}
+
+fn meter_flags(gauge: Meter, own: Limit) -> u8 {
+  limit_flags(own) | (if gauge.deadline is none { 0 } else { has_deadline })
+}
+
+fn limit_flags(limit: Limit) -> u8 {
   var flags = u8(0)
-  if gauge.limit.soft is not none { flags |= has_soft }
-  if gauge.limit.hard is not none { flags |= has_hard }
-  if gauge.deadline is not none { flags |= has_deadline }
+  if limit.soft is not none { flags |= has_soft }
+  if limit.hard is not none { flags |= has_hard }
   flags
 }
 
-fn write_meter(gauge: Meter, edit out: List<u8>) {
+fn write_meter(gauge: Meter, own: Limit, edit out: List<u8>) {
   leb128.put(edit out, u64(gauge.used))
-  if gauge.limit.soft is some(soft) { leb128.put(edit out, u64(soft)) }
-  if gauge.limit.hard is some(hard) { leb128.put(edit out, u64(hard)) }
+  write_limit(own, edit out)
   if gauge.deadline is some(deadline) { leb128.put_zigzag(edit out, deadline.micros()) }
+}
+
+fn write_limit(limit: Limit, edit out: List<u8>) {
+  if limit.soft is some(soft) { leb128.put(edit out, u64(soft)) }
+  if limit.hard is some(hard) { leb128.put(edit out, u64(hard)) }
 }
 
 // Reads the node that starts at `at`, and moves past it. Returns none if it's cut short or holds a
 // value that's impossible.
-pub fn read_node(bytes: [u8], edit at: Int) -> Node? {
+pub fn read_node(bytes: [u8], default: Limits, edit at: Int) -> Node? {
   claim never panics
   claim if result is not none { at > old at }
+  claim if result is some(:record(record)) { record.value.is_under(default) }
 
   head = try bytes.get(at)
   if head & is_branch == 0 {
     id = try bytes.le32(at + 1)
     at += 5
-    blocks = try read_meter(bytes, head, edit at)
-    files = try read_meter(bytes, head >> flags_per_meter, edit at)
-    value = Account {
-      blocks,
-      files,
-      blocks_from_default: follows_default(blocks.limit, false),
-      files_from_default: follows_default(files.limit, false),
-    }
-
+    is_exempt = head & has_mark != 0
+    (blocks, blocks_from_default) = try read_meter(bytes, head, is_exempt, default.blocks, edit at)
+    (files, files_from_default) =
+      try read_meter(bytes, head >> flags_per_meter, is_exempt, default.files, edit at)
+    value = Account { blocks, files, blocks_from_default, files_from_default, is_exempt }
     return :record(Leaf { id, value })
   }
 
@@ -120,16 +144,42 @@ pub fn read_node(bytes: [u8], edit at: Int) -> Node? {
   :branch(Branch { position: head & 7, digits, width, distances })
 }
 
-fn read_meter(bytes: [u8], flags: u8, edit at: Int) -> Meter? {
+// Returns a meter, and whether its limit comes from the default.
+fn read_meter(
+  bytes: [u8],
+  flags: u8,
+  is_exempt: Bool,
+  default: Limit,
+  edit at: Int,
+) -> (Meter, Bool)? {
   used = try read_count(bytes, edit at)
-  var limit = Limit {}, deadline: Moment? = none
-  if flags & has_soft != 0 { limit.soft = try read_count(bytes, edit at) }
-  if flags & has_hard != 0 { limit.hard = try read_count(bytes, edit at) }
+  own = try read_limit(bytes, flags, edit at)
+  var deadline: Moment? = none
   if flags & has_deadline != 0 {
     deadline = try Moment.checked_from_micros(leb128.from_zigzag(try leb128.read(bytes, edit at)))
   }
 
-  Meter.restore(used, limit, deadline)
+  from_default = follows_default(own, is_exempt)
+  (try Meter.restore(used, if from_default { default } else { own }, deadline), from_default)
+}
+
+pub fn read_default(bytes: [u8], edit at: Int) -> Limits? {
+  blocks = try read_flagged_limit(bytes, edit at)
+  files = try read_flagged_limit(bytes, edit at)
+  Limits { blocks, files }
+}
+
+fn read_flagged_limit(bytes: [u8], edit at: Int) -> Limit? {
+  flags = try bytes.get(at)
+  at += 1
+  read_limit(bytes, flags, edit at)
+}
+
+fn read_limit(bytes: [u8], flags: u8, edit at: Int) -> Limit? {
+  var limit = Limit {}
+  if flags & has_soft != 0 { limit.soft = try read_count(bytes, edit at) }
+  if flags & has_hard != 0 { limit.hard = try read_count(bytes, edit at) }
+  limit
 }
 
 fn read_count(bytes: [u8], edit at: Int) -> Size? { Size.of(try leb128.read(bytes, edit at)) }

@@ -1,6 +1,7 @@
 // Default limits and exempt owners, as a program that imports the package sees them.
+import codec
 import quota {
-  Account, Defaults, Ledger, Limit, Limits, Owner, OwnerKind, Owners, Refused, Tally, Usage,
+  Account, Defaults, Image, Ledger, Limit, Limits, Owner, OwnerKind, Owners, Refused, Tally, Usage,
 }
 import quota/filesystem { FileSystem }
 
@@ -180,4 +181,78 @@ test "a mark stops only the default's clock, and outlasts new limits, defaults a
   expect listed(ledger) == [owner]
   expect ledger.account(owner)
     == Account { blocks_from_default: false, files_from_default: false, is_exempt: true }
+}
+
+test "own limits that equal the default stay the owner's own in saved books" {
+  soft_10 = on_blocks(Limit { soft: 10 })
+  var ledger = Ledger()
+  ledger.set_default(:users, soft_10, day(0))
+  for id in [u32(5), 6] { ledger.charge(user(id), blocks(15), day(0)) }
+  ledger.set_limits(:user(5), soft_10, day(1))
+  expect deadline(ledger, 5) == day(7)
+
+  var loaded = Ledger.load(ledger.save())
+  loaded.set_default(:users, on_blocks(Limit { soft: 100 }), day(2))
+  expect deadline(loaded, 6) is none
+  expect loaded.account(:user(5)).limits() == soft_10 and deadline(loaded, 5) == day(7)
+}
+
+test "a lookup on disk and a restore both use the saved default and marks" {
+  soft_10 = on_blocks(Limit { soft: 10 })
+  var ledger = Ledger()
+  ledger.set_default(:users, soft_10, day(0))
+  ledger.set_exempt(:user(0), true, day(0))
+  saved = ledger.save()
+  stranger = Image.open(saved).account(:user(9))
+  expect stranger.limits() == soft_10 and stranger.blocks_from_default and not stranger.is_exempt
+  root = Image.open(saved).account(:user(0))
+  expect root.limits() == Limits {} and root.is_exempt
+
+  var fs = FileSystem(1000)
+  for id in [u32(0), 9] { fs.write(fs.create(user(id), day(0)), 0, kib(12), day(0)) }
+  _ = fs.restore(Ledger.load(saved), day(4))
+  expect [u32(0), 9].map(id => fs.ledger.account(:user(id)).blocks.used) == [12, 12]
+  expect deadline(fs.ledger, 9) == day(11) and deadline(fs.ledger, 0) is none
+}
+
+test "restoring books from before a default or a mark takes those away" {
+  var fs = FileSystem(1000)
+  saved = fs.ledger.save()
+  fs.set_default(:groups, Limits { files: Limit { soft: 0 } }, day(0))
+  fs.set_exempt(:user(0), true, day(0))
+  _ = fs.create(user(1), day(0))
+  _ = fs.restore(Ledger.load(saved), day(1))
+  expect fs.ledger.defaults == Defaults {} and listed(fs.ledger) == [:user(1), :group(100)]
+  expect fs.ledger.account(:group(100)).files.deadline is none
+}
+
+test "books that were saved before there were defaults still load, and can then be given one" {
+  saved = codec.from_hex(
+    "5154523100a0e3d08c00000000a0e3d08c0000002400000000000000330000000000000007"
+      + "e80300000e0a1480809d8e9a230100640000000e01df9dac11"
+  ) else panic("that's hex")
+  var ledger = Ledger.load(saved)
+  expect ledger.defaults == Defaults {} and listed(ledger) == [:user(1000), :group(100)]
+  for (owner, account) in ledger.accounts() {
+    expect account.usage() == Usage { blocks: 14, files: 1 } and not account.is_exempt
+    expect Image.open(saved).account(owner) == account
+  }
+
+  before = ledger.account(:user(1000))
+  expect before.own_limits() == on_blocks(soft_10_hard_20) and before.blocks.deadline == day(7)
+
+  ledger.set_default(
+    :users,
+    Limits { blocks: Limit { soft: 500 }, files: Limit { hard: 1 } },
+    day(1),
+  )
+  expect ledger.account(:user(1000)).blocks == before.blocks
+  expect ledger.charge(user(1000), Usage { files: 1 }, day(1)) fails Refused {
+    owner: :user(1000),
+    resource: :files,
+    reason: :hard_limit,
+  }
+
+  ledger.set_default(:users, Limits {}, day(1))
+  expect ledger.save() == saved
 }

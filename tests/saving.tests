@@ -1,5 +1,7 @@
 import crc
-import quota { Account, Grace, GracePeriod, Image, Ledger, Limit, Limits, Owner, Owners, Usage }
+import quota {
+  Account, Grace, GracePeriod, Image, Ledger, Limit, Limits, Owner, OwnerKind, Owners, Usage,
+}
 import random
 
 const start = Moment.epoch()
@@ -20,6 +22,15 @@ fn sample() -> Ledger {
     }
   }
 
+  ledger
+}
+
+// The sample with both defaults, marks, and clocks that a default started.
+fn sample_with_defaults() -> Ledger {
+  var ledger = sample()
+  ledger.set_default(:users, Limits { blocks: Limit { soft: 200, hard: 400 } }, start)
+  ledger.set_default(:groups, Limits { files: Limit { soft: 1 } }, start)
+  for owner in [Owner.user(0), :user(1000), :group(7)] { ledger.set_exempt(owner, true, start) }
   ledger
 }
 
@@ -44,6 +55,71 @@ test "the format, worked by hand" {
   expect ledger.save() == sealed(body)
 }
 
+test "the format with a default and a mark, worked by hand" {
+  var ledger = Ledger(Grace { blocks: 3us, files: 4us })
+  ledger.set_default(:users, Limits { blocks: Limit { soft: 2, hard: 200 } }, start)
+  ledger.set_default(:groups, Limits { files: Limit { hard: 7 } }, start)
+  ledger.set_exempt(:group(9), true, start)
+  ledger.charge(Owners { user: 0x15, group: 9 }, Usage { blocks: 5, files: 1 }, start)
+
+  var body = copy "QTR2".bytes
+  for number in [u64(3), 4, 44, 52] { body.put_le64(number) }
+  body.extend([0b11, 2, 0xc8, 1, 0])  // The users' default is at 36.
+  body.extend([0, 0b10, 7])           // The groups' is at 41.
+
+  // User 0x15 is at 44, with a deadline and no limits.
+  body.extend([0b100, 0x15, 0, 0, 0, 5, 6, 1])
+  body.extend([0x40, 9, 0, 0, 0, 5, 1])  // Group 9 is at 52.
+  expect ledger.save() == sealed(body)
+}
+
+fn expect_reads_back(ledger: Ledger) {
+  loaded = Ledger.load(ledger.save())
+  expect loaded.accounts() == ledger.accounts()
+  expect loaded.grace == ledger.grace and loaded.defaults == ledger.defaults
+  expect_same_in_place(ledger)
+}
+
+type Setting =
+  | default(OwnerKind, Limits)
+  | limits(Owner, Limits)
+  | mark(Owner)
+  | charge(Owners, Usage)
+
+test "any books with defaults and marks read back as they were" (
+  settings: List<(Setting, Moment)>,
+) {
+  var ledger = Ledger()
+  for (setting, now) in settings {
+    match setting {
+      :default(kind, limits) => ledger.set_default(kind, limits, now)
+      :limits(owner, limits) => ledger.set_limits(owner, limits, now)
+      :mark(owner) => ledger.set_exempt(owner, true, now)
+      :charge(owners, usage) => ledger.charge(owners, usage, now) catch _ {}  // It may be refused.
+    }
+  }
+
+  expect_reads_back(ledger)
+}
+
+test "a default reads back by itself, with the largest and smallest limits" {
+  limit = Limit { soft: each<Size?>(none, 0, 1 << 56), hard: each<Size?>(none, 0, 1 << 56) }
+  var ledger = Ledger()
+  ledger.set_default(
+    each(OwnerKind.all),
+    each(Limits { blocks: limit }, Limits { files: limit }),
+    start,
+  )
+  expect_reads_back(ledger)
+}
+
+test "a mark by itself reads back, in a form that the older program refuses" {
+  var ledger = Ledger()
+  ledger.set_exempt(each(Owner.user(0), :group(0)), true, start)
+  expect ledger.save().starts_with("QTR2")
+  expect_reads_back(ledger)
+}
+
 test "any books read back as they were" (
   grace: Grace,
   entries: List<(Owners, Usage, Limits, Moment)>,
@@ -54,9 +130,8 @@ test "any books read back as they were" (
     ledger.set_limits(:user(owners.user), limits, now)
   }
 
-  loaded = Ledger.load(ledger.save())
-  expect loaded.accounts() == ledger.accounts() and loaded.grace == grace
-  expect_same_in_place(ledger)
+  expect ledger.grace == grace
+  expect_reads_back(ledger)
 }
 
 test "the largest and smallest value of every field reads back, for users and for groups" {
@@ -112,7 +187,7 @@ test "a thousand users with limits take under 24 bytes each" {
 }
 
 test "a file that's cut short, or has any one bit flipped, is refused" {
-  saved = sample().save()
+  saved = each(sample(), sample_with_defaults()).save()
   expect Ledger.load(saved) succeeds
   for size in 0..4 { expect Ledger.load(saved[..size]) fails :not_a_ledger }
   for size in 4..saved.size { expect Ledger.load(saved[..size]) fails :bad_checksum }
@@ -130,7 +205,7 @@ test "a right checksum doesn't excuse a tree that's wrong" {
     (1, 2),        // A record is repeated.
     (1, 3),        // A record is under the wrong digit.
     (6, 0),        // A record is blank.
-    (0, 0x40),     // A flag is unknown.
+    (0, 0x40),     // A mark is in the form that has none.
     (14, 0x81),    // The branch is on the wrong position.
     (15, 0b1110),  // The branch is cut short.
     (17, 0),       // The branch is its own child.
@@ -152,8 +227,33 @@ test "an owner who's over a soft limit with no deadline is refused" {
   expect Ledger.load(with_user_tree([0b001, 1, 0, 0, 0, 6, 5, 0], 0)) fails :malformed
 }
 
-fn with_user_tree(nodes: [u8], root: u64) -> List<u8> {
-  var body = copy "QTR1".bytes
+test "a saved deadline has to go with the default" {
+  soft_5 = [u8(0b01), 5, 0, 0, 0]
+  (record, is_sound) = each<(List<u8>, Bool)>(
+    ([0, 1, 0, 0, 0, 5, 0], true),
+    ([0, 1, 0, 0, 0, 6, 0], false),  // They're over it, with no deadline.
+    ([0b100, 1, 0, 0, 0, 6, 0, 0], true),
+    ([0b100, 1, 0, 0, 0, 5, 0, 0], false),  // They're within it, with a deadline.
+    ([0x40, 1, 0, 0, 0, 6, 0], true),
+    ([0x44, 1, 0, 0, 0, 6, 0, 0], false),  // They're exempt, with a deadline.
+  )
+
+  bytes = with_user_tree(concat([soft_5, record]), u64(soft_5.size), "QTR2")
+  if is_sound {
+    expect Ledger.load(bytes) succeeds
+  } else {
+    expect Ledger.load(bytes) fails :malformed
+    expect Image.open(bytes).account(:user(1)) fails :malformed
+  }
+}
+
+test "defaults that are cut short are refused" {
+  defaults = [u8(0b01), 5, 0, 0, 0b10, 5]
+  expect Image.open(with_user_tree(defaults[..each(0..defaults.size)], 0, "QTR2")) fails :malformed
+}
+
+fn with_user_tree(nodes: [u8], root: u64, magic: Str = "QTR1") -> List<u8> {
+  var body = copy magic.bytes
   for number in [0, 0, 36 + root, 0] { body.put_le64(number) }
   sealed(concat([body, nodes]))
 }
@@ -162,7 +262,8 @@ fn with_user_tree(nodes: [u8], root: u64) -> List<u8> {
 fn expect_same_in_place(ledger: Ledger) {
   saved = ledger.save()
   image = Image.open(saved)
-  expect image.account(:user(0)) == ledger.account(:user(0))
+  expect image.defaults == ledger.defaults
+  for owner in [Owner.user(0), :group(0)] { expect image.account(owner) == ledger.account(owner) }
   for (known, _) in ledger.accounts() {
     id = match known {
       :user(number) | :group(number) => number
@@ -196,7 +297,7 @@ test "a lookup doesn't follow a link around in a circle, or out of the tree" {
 }
 
 test "whatever byte is forged, a file that loads is also read the same way in place" (byte: u8) {
-  saved = sample().save()
+  saved = each(sample(), sample_with_defaults()).save()
   for at in 0..saved.size - 4 {
     var body = copy saved[..saved.size - 4]
     body[at] = byte
