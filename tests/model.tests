@@ -1,6 +1,6 @@
 // Runs random histories on the file system and on a slow model of the spec. The model keeps no
 // totals: it tries each change on a copy of its files, and counts everything before and after.
-import quota { Grace, Ledger, Limit, Limits, Owner, Owners, Refused, Resource }
+import quota { Grace, Ledger, Limit, Limits, Owner, OwnerKind, Owners, Refused, Resource }
 import random { Rng }
 import quota/filesystem { FileId, FileSystem, Problem }
 
@@ -15,6 +15,8 @@ data ModelFile { owners: Owners, bytes: List<u8> = [], written: Set<Int> = Set()
 type Model {
   files: Map<FileId, ModelFile> = Map(),
   limits: Map<(Owner, Resource), Limit> = Map(),
+  defaults: Map<(OwnerKind, Resource), Limit> = Map(),
+  exempt: Set<Owner> = Set(),
   deadlines: Map<(Owner, Resource), Moment> = Map(),
   grace: Grace = Grace { blocks: 20s, files: 10s },
   now: Moment = Moment.epoch(),
@@ -51,13 +53,31 @@ fn free_blocks(files: Map<FileId, ModelFile>) -> Int {
   disk_blocks - files.values().sum(file => file.blocks())
 }
 
+fn all_owners() -> List<Owner> {
+  ids.map(id => Owner.user(id)) + ids.map(id => Owner.group(id))
+}
+
 fn all_meters() -> List<(Owner, Resource)> {
-  owners = ids.map(id => Owner.user(id)) + ids.map(id => Owner.group(id))
-  owners.flat_map(owner => Resource.all.map(resource => (owner, resource)))
+  all_owners().flat_map(owner => Resource.all.map(resource => (owner, resource)))
+}
+
+fn Model.has_own_limit(self, owner: Owner, resource: Resource) -> Bool {
+  @limits.get((owner, resource)) is some(given)
+    and (given.soft is not none or given.hard is not none)
 }
 
 fn Model.limit(self, owner: Owner, resource: Resource) -> Limit {
-  @limits.get((owner, resource)) else Limit {}
+  if @has_own_limit(owner, resource) { return @limits[(owner, resource)] }
+  if @exempt.has(owner) { return Limit {} }
+  kind = if owner is :user(_) { OwnerKind.users } else { OwnerKind.groups }
+  @defaults.get((kind, resource)) else Limit {}
+}
+
+fn Model.is_listed(self, owner: Owner) -> Bool {
+  @exempt.has(owner)
+    or Resource.all.any(
+      resource => used(@files, owner, resource) > 0 or @has_own_limit(owner, resource)
+    )
 }
 
 fn Model.period(self, resource: Resource) -> Duration {
@@ -107,6 +127,14 @@ fn any_id(edit rng: Rng) -> u32 { ids[rng.below(ids.size)] }
 
 fn any_owners(edit rng: Rng) -> Owners {
   Owners { user: any_id(edit rng), group: any_id(edit rng) }
+}
+
+fn any_owner(edit rng: Rng) -> Owner {
+  if rng.below(2) == 0 { :user(any_id(edit rng)) } else { :group(any_id(edit rng)) }
+}
+
+fn any_limits(edit rng: Rng) -> Limits {
+  Limits { blocks: any_limit(edit rng, 40), files: any_limit(edit rng, 4) }
 }
 
 fn any_limit(edit rng: Rng, scale: Int) -> Limit {
@@ -179,20 +207,44 @@ fn truncate(edit fs: FileSystem, edit model: Model, edit rng: Rng, id: FileId) {
   file.written.retain(index => index * block_size < size)
 }
 
-fn set_limits(edit fs: FileSystem, edit model: Model, edit rng: Rng) {
-  owner = if rng.below(2) == 0 {
-    Owner.user(any_id(edit rng))
-  } else {
-    Owner.group(any_id(edit rng))
-  }
-
-  limits = Limits { blocks: any_limit(edit rng, 40), files: any_limit(edit rng, 4) }
+fn set_limits(edit fs: FileSystem, edit model: Model, owner: Owner, limits: Limits) {
   fs.set_limits(owner, limits, model.now)
   model.limits[(owner, :blocks)] = limits.blocks
   model.limits[(owner, :files)] = limits.files
 }
 
-fn take_step(edit fs: FileSystem, edit model: Model, edit rng: Rng) -> Outcome {
+fn set_default(edit fs: FileSystem, edit model: Model, edit rng: Rng) {
+  kind = OwnerKind.all[rng.below(2)]
+  limits = any_limits(edit rng)
+  fs.set_default(kind, limits, model.now)
+  model.defaults[(kind, :blocks)] = limits.blocks
+  model.defaults[(kind, :files)] = limits.files
+}
+
+fn set_exempt(edit fs: FileSystem, edit model: Model, edit rng: Rng) {
+  owner = any_owner(edit rng)
+  is_exempt = rng.below(3) == 0
+  fs.set_exempt(owner, is_exempt, model.now)
+  if is_exempt { _ = model.exempt.add(owner) } else { _ = model.exempt.swap_remove(owner) }
+}
+
+fn take_step(
+  edit fs: FileSystem,
+  edit model: Model,
+  edit rng: Rng,
+  uses_defaults: Bool,
+) -> Outcome {
+  // These don't wait for there to be a file, or a default that allows none would last forever.
+  if uses_defaults and rng.below(6) == 0 {
+    match rng.below(4) {
+      0 => set_default(edit fs, edit model, edit rng)
+      1 => set_exempt(edit fs, edit model, edit rng)
+      else => set_limits(edit fs, edit model, any_owner(edit rng), Limits {})
+    }
+
+    return :done
+  }
+
   if model.files.is_empty() { return create(edit fs, edit model, edit rng) }
   id = model.files.keys()[rng.below(model.files.size)]
   match rng.below(20) {
@@ -204,7 +256,7 @@ fn take_step(edit fs: FileSystem, edit model: Model, edit rng: Rng) -> Outcome {
       fs.remove(id)
       _ = model.files.swap_remove(id)
     }
-    16..=17 => set_limits(edit fs, edit model, edit rng)
+    16..=17 => set_limits(edit fs, edit model, any_owner(edit rng), any_limits(edit rng))
     18 => {
       model.grace = Grace { blocks: rng.below(3) * 10s, files: rng.below(3) * 10s }
       fs.set_grace(model.grace)
@@ -223,7 +275,18 @@ fn expect_same(fs: FileSystem, model: Model) {
     expect meter.used == used(model.files, owner, resource)
     expect meter.limit == model.limit(owner, resource)
     expect meter.deadline == model.deadlines.get((owner, resource))
+    expect account.is_exempt == model.exempt.has(owner)
+    from_default = if resource is :blocks {
+      account.blocks_from_default
+    } else {
+      account.files_from_default
+    }
+
+    expect from_default == not (model.has_own_limit(owner, resource) or model.exempt.has(owner))
   }
+
+  expect fs.ledger.accounts().map(((owner, _)) => owner)
+    == all_owners().filter(owner => model.is_listed(owner))
 
   for id, file in model.files {
     expect fs.stat(id)?.owners == file.owners and fs.stat(id)?.blocks == file.blocks()
@@ -234,11 +297,11 @@ fn expect_same(fs: FileSystem, model: Model) {
 }
 
 // Returns the outcomes that came up.
-fn run_history(seed: u64, steps: Size) -> List<Outcome> {
+fn run_history(seed: u64, steps: Size, uses_defaults: Bool) -> List<Outcome> {
   var model = Model {}, rng = random.new(seed)
   var fs = FileSystem(disk_blocks, block_size, model.grace)
   List.filled_by(steps, _ => {
-    outcome = take_step(edit fs, edit model, edit rng)
+    outcome = take_step(edit fs, edit model, edit rng, uses_defaults)
     model.update_clocks()
     expect_same(fs, model)
     model.now += (rng.below(4) - 1) * 2s  // The clock sometimes stands still, or goes back.
@@ -246,10 +309,16 @@ fn run_history(seed: u64, steps: Size) -> List<Outcome> {
   })
 }
 
-test "the file system agrees with the model" (seed: u64) { _ = run_history(seed, 100) }
+test "the file system agrees with the model" (seed: u64) {
+  _ = run_history(seed, 100, uses_defaults: false)
+}
+
+test "it agrees with defaults and marks too" (seed: u64) {
+  _ = run_history(seed, 100, uses_defaults: true)
+}
 
 test "a long history agrees too, and meets every kind of refusal" {
-  outcomes = run_history(1, 3000)
+  outcomes = run_history(1, 3000, uses_defaults: each(false, true))
   expect outcomes.has(:problem(:disk_full)) and outcomes.has(:problem(:file_too_large))
   for (owner, resource) in all_meters() {
     expect outcomes.has(:refused(Refused { owner, resource, reason: :hard_limit }))
