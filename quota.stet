@@ -93,7 +93,9 @@ pub fn Ledger.set_limits(edit self, owner: Owner, limits: Limits, now: Moment) {
     other == owner or @account(other) == (old self).account(other)
   }
 
-  @set_terms(owner, limits, @account(owner).is_exempt, now)
+  current = @account(owner)
+  default = @defaults.of(owner.kind())
+  @store(owner, current.with_terms(limits, current.is_exempt, default, @grace, now))
 }
 
 // Marks an owner as following no default, or takes the mark off. Any limits of their own still
@@ -102,11 +104,9 @@ pub fn Ledger.set_exempt(edit self, owner: Owner, is_exempt: Bool, now: Moment) 
   claim @account(owner).is_exempt == is_exempt
   claim @has_only_new_mark(old self, owner, now)
 
-  @set_terms(owner, @account(owner).own_limits(), is_exempt, now)
-}
-
-fn Ledger.set_terms(edit self, owner: Owner, own: Limits, is_exempt: Bool, now: Moment) {
-  @store(owner, @account(owner).with_terms(own, is_exempt, @defaults.of(owner.kind()), @grace, now))
+  current = @account(owner)
+  default = @defaults.of(owner.kind())
+  @store(owner, current.with_terms(current.own_limits(), is_exempt, default, @grace, now))
 }
 
 // Replaces the default for users or for groups. It acts at once on all who follow it, as setting
