@@ -247,6 +247,9 @@ fn Ledger.plan_move(self, from: Owner, to: Owner, amount: Usage, now: Moment) ->
 }
 
 fn Ledger.store_move(edit self, move: Move) {
+  proved require move.giver.is_under(@defaults.of(move.from.kind()))
+  proved require move.taker.is_under(@defaults.of(move.to.kind()))
+
   @store(move.from, move.giver)
   @store(move.to, move.taker)
 }

@@ -275,3 +275,27 @@ pub spec fn Usage.is_sum_of(self, a: Usage, b: Usage) -> Bool {
 pub spec fn Owners.has(self, owner: Owner) -> Bool {
   owner == :user(@user) or owner == :group(@group)
 }
+
+// An owner under a default has the very meters, and gets the very refusals, that they would if
+// there were no default and they had been given its limits.
+pub proof fn default_binds_as_own_limits(
+  before: Account,
+  own: Limits,
+  default: Limits,
+  owner: Owner,
+  amount: Usage,
+  grace: Grace,
+  now: Moment,
+  later: Moment,
+) {
+  spec follower = before.with_terms(own, false, default, grace, now)
+  spec given = Limits {
+    blocks: if own.blocks == Limit {} { default.blocks } else { own.blocks },
+    files: if own.files == Limit {} { default.files } else { own.files },
+  }
+
+  spec twin = before.with_terms(given, false, Limits {}, grace, now)
+
+  claim follower.blocks == twin.blocks and follower.files == twin.files
+  claim follower.refusal(owner, amount, grace, later) == twin.refusal(owner, amount, grace, later)
+}
