@@ -48,6 +48,10 @@ fn time_ledger(title: Str, ids: [u32]) {
     }
   })
 
+  time("set default, for each", ids.size, () => {
+    ledger.set_default(:users, Limits { files: Limit { soft: 1 } }, now)
+  })
+
   Console.print("  {(F64(saved.size) / F64(ids.size)).to_fixed(1)} bytes on disk for each user")
 }
 

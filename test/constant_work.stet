@@ -1,6 +1,6 @@
 // Checks that calls take about as long with 100,000 users, groups and files as with 100. The claims
 // count the links that a check follows, but they wouldn't see a loop that was added beside those.
-import quota { Owners, Usage }
+import quota { Limit, Limits, OwnerKind, Owners, Usage }
 import quota/filesystem { FileId, FileSystem }
 
 const now = Moment.epoch()
@@ -52,8 +52,9 @@ fn best_time(edit fs: FileSystem, call: Call, files: [FileId]) -> Duration {
   best
 }
 
-fn main() {
+fn compare_sizes(default: Limits) {
   var fs = FileSystem(1), files = List<FileId>(), first_times = Map<Call, Duration>()
+  for kind in OwnerKind.all { fs.set_default(kind, default, now) }
 
   // It grows by stages, so that a scan fails at an early one and doesn't take minutes.
   for count in [sample_size, 1000, 10_000, 100_000] {
@@ -67,4 +68,9 @@ fn main() {
       }
     }
   }
+}
+
+fn main() {
+  compare_sizes(Limits {})
+  compare_sizes(Limits { blocks: Limit { soft: 0, hard: 1 }, files: Limit { hard: 1 } })
 }

@@ -1,5 +1,5 @@
 // Fills a disk with one large file and the small files of 200,000 users, and checks the books.
-import quota { Image, Ledger, Owners, Usage }
+import quota { Image, Ledger, Limit, Limits, Owners, Usage }
 import quota/filesystem { FileSystem }
 
 const now = Moment.epoch()
@@ -27,6 +27,26 @@ fn write_many_blocks_at_once() {
   confirm(fs.audit().is_empty(), "a recount of the long write agrees")
 }
 
+fn running_clocks(ledger: Ledger) -> Size {
+  ledger.accounts().count(((_, account)) => account.blocks.deadline is not none)
+}
+
+// Puts every user but user 0 over a default, and then takes the default and the mark away again.
+fn start_every_clock(edit fs: FileSystem) {
+  before = fs.ledger.save()
+  fs.set_exempt(:user(0), true, now)
+  fs.set_default(:users, Limits { blocks: Limit { soft: 0 } }, now)
+  confirm(running_clocks(fs.ledger) == user_count, "a default starts each follower's clock")
+  confirm(
+    Ledger.load(fs.ledger.save()).accounts() == fs.ledger.accounts(),
+    "those clocks read back",
+  )
+
+  fs.set_default(:users, Limits {}, now)
+  fs.set_exempt(:user(0), false, now)
+  confirm(fs.ledger.save() == before, "a default leaves nothing behind")
+}
+
 fn main() {
   write_many_blocks_at_once()
 
@@ -46,6 +66,8 @@ fn main() {
   on_disk = Image.open(saved).account(:user(0)).usage()
   confirm(on_disk == Usage { blocks: large_blocks, files: 1 }, "pointer blocks are charged")
   confirm(fs.restore(Ledger.load(saved), now).is_empty(), "the saved books are right")
+
+  start_every_clock(edit fs)
 
   for file in small { fs.change_owners(file, Owners { user: 0, group: 0 }, now) }
   confirm(fs.ledger.accounts().size == 2 and fs.audit().is_empty(), "every charge has moved")
