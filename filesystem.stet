@@ -84,7 +84,7 @@ pub fn FileSystem.max_file_size(self) -> Size { block_map.max_blocks(@device) * 
 pub fn FileSystem.stat(self, id: FileId) -> File? { try @files.get(id) }
 
 pub fn FileSystem.set_limits(edit self, owner: Owner, limits: Limits, now: Moment) {
-  claim @ledger.defaults == old @ledger.defaults
+  claim @ledger.grace == old @ledger.grace and @ledger.defaults == old @ledger.defaults
   claim every each: Owner {
     before = (old @ledger).account(each)
     if each == owner {
