@@ -1,7 +1,8 @@
 # quota
 Disk quotas with grace, as a Stet package. Every block and file is charged to both a user and a
-group. A soft limit may be passed for a grace period, and a hard limit refuses growth at once. The
-totals are kept in a radix tree indexed by the hexadecimal digits of each id.
+group. A soft limit may be passed for a grace period, and a hard limit refuses growth at once.
+Default limits bind everyone who has none of their own. The totals are kept in a radix tree indexed
+by the hexadecimal digits of each id.
 
 - `quota` is the ledger, which any file system can use.
 - `quota/filesystem` is a small simulated file system that uses it. Its files can have holes, and
@@ -16,7 +17,9 @@ import local/quota/filesystem { FileSystem }
 fn main() {
   now = Clock.now()
   var fs = FileSystem(block_count: 1000)  // Blocks are 1 KiB, and grace lasts a week.
-  fs.set_limits(:user(1000), Limits { blocks: Limit { soft: 10, hard: 20 } }, now)
+  fs.set_default(:users, Limits { blocks: Limit { soft: 10, hard: 20 } }, now)  // For each user
+  fs.set_limits(:user(1001), Limits { blocks: Limit { hard: 500 } }, now)  // In place of the default
+  fs.set_exempt(:user(0), true, now)
 
   file = fs.create(Owners { user: 1000, group: 100 }, now)
   fs.write(file, 0, List.filled(13 * 1024, u8('x')), now)
@@ -38,8 +41,10 @@ write the bytes from `save` atomically, as `io.save` does.
 | `charge(owners, amount, now)` | Adds blocks and files to a user and a group, or fails with `Refused`, which says whose limit it was and why. `check` only asks. |
 | `release(owners, amount)` | Takes them off again, whatever the limits. |
 | `transfer(from, to, amount, now)` | Moves a charge to other owners. |
-| `set_limits(owner, limits, now)`, `set_grace(grace)` | Set the policy. A limit of none is no limit, and 0 allows nothing. |
-| `account(owner)`, `accounts()` | Report usage, limits and deadlines. |
+| `set_limits(owner, limits, now)`, `set_grace(grace)` | Set the policy. A limit of none is no limit, and 0 allows nothing. But an owner who's given neither limit for blocks, or neither for files, follows the default for that. |
+| `set_default(kind, limits, now)`, `defaults` | Set the default for `:users` or `:groups`, which acts at once, and read them as `defaults.users` and `defaults.groups`. |
+| `set_exempt(owner, is_exempt, now)` | Marks an owner as following no default, or unmarks them. |
+| `account(owner)`, `accounts()` | Report usage, deadlines and the limits in force, with `blocks_from_default`, `files_from_default` and `is_exempt`. To change one of an owner's limits, start from the account's `own_limits()`, since its `limits()` include the default's. |
 | `audit(tally)`, `repair(tally, now)` | Compare the books with a `Tally` of every file, or correct them. |
 | `save()`, `Ledger.load(bytes)` | Write and read the tree's on-disk form, which books/image.stet describes. |
 | `Image.open(bytes).account(owner)` | Finds one account on disk. Opening checks the checksum, and then each lookup reads at most nine nodes. Unlike `load`, it doesn't check the whole tree, so a malformed one with a right checksum can give a wrong account. |
@@ -48,16 +53,17 @@ write the bytes from `save` atomically, as `io.save` does.
 |-|-|
 | `create`, `write`, `read`, `truncate`, `remove`, `stat` | Work on files, which have ids and no names. |
 | `change_owners(id, owners, now)` | Gives a file away, with its whole charge. |
-| `set_limits`, `set_grace`, `ledger` | Set the policy, and read the books. |
+| `set_limits`, `set_default`, `set_exempt`, `set_grace`, `ledger` | Set the policy, and read the books. |
 | `audit()` | Recounts from the pointers on the disk, and lists any disagreements. |
-| `restore(ledger, now)` | Switches to saved books, with their limits, deadlines and grace periods, and corrects their usage by a recount. |
+| `restore(ledger, now)` | Switches to saved books, with their limits, defaults, marks, deadlines and grace periods, and corrects their usage by a recount. |
 
 NOTES.md has the finer rules.
 
 ## Speed
 A lookup passes at most eight branches, however many owners there are. With a million users the work
-is much the same, but it waits for memory. Adding an owner takes amortized constant time. These
-figures are from bench/main.stet, built with `stet build bench/main.stet`.
+is much the same, but it waits for memory. Adding an owner takes amortized constant time. Setting
+a default visits each user or each group that has a record, at about 25 ns each. These figures are
+from bench/main.stet, built with `stet build bench/main.stet`.
 
 | Users | `check` | `charge` | `transfer` | On disk, for each user with block limits |
 |-|-|-|-|-|
@@ -93,21 +99,33 @@ growth.
   away, whichever call starts it.
 - No limit stops a truncate or a remove, and the books always cover what they release. Neither one
   adds to anyone's usage, changes a limit, or starts or moves a deadline.
-- A `FileSystem` takes on just the limits and grace periods that it's given, and no work on a file
-  changes them. After `restore` they're those of the saved books, and so is the deadline of anyone
-  who had one there and is still over that soft limit.
+- A `FileSystem` takes on just the limits, defaults, marks and grace periods that it's given, and no
+  work on a file changes them. After `restore` they're those of the saved books, and so is the
+  deadline of anyone who had one there and is still over that soft limit.
+
+**Defaults and marks**
+- In every ledger, an owner's limits in force for a resource are their kind's default if they were
+  given neither limit for it and aren't exempt, and otherwise just their own. Their account says
+  which. That holds for an owner with no record too, and after a load, a repair or a restore.
+- The rules above are about the limits in force. An owner who follows a default gets the same
+  deadlines and refusals as if they had been given its limits.
+- A new default changes nobody's usage, own limits or mark, and moves no running deadline. It changes
+  nothing for the other kind of owner, or for a resource that doesn't follow it.
+- `set_exempt` keeps the owner's usage and own limits, moves no running deadline, and changes nobody
+  else. `set_limits` keeps the mark, and no call on a ledger but `set_default` changes a default.
 
 **Changes to the books**
 - After a charge, a release or a transfer, `account` shows exactly that amount more or less for each
-  owner concerned, with the same limits. Every other account is as it was. `set_limits` changes one
-  owner's limits, and nobody's usage. The tree that keeps the accounts is part of these proofs.
+  owner concerned, with the same limits and mark. Every other account is as it was. `set_limits`
+  changes one owner's limits, and nobody's usage. The tree that keeps the accounts is part of these
+  proofs.
 - A change of owners succeeds exactly when each new owner has room for the whole file, and then moves
   its whole charge.
 - A charge, release, transfer, create, write, truncate, remove or change of owners that fails changes
   nothing.
 - `Ledger.audit` lists each owner whose blocks or files differ from the tally, once, and nobody else.
-  After `repair`, all usage equals the tally, and the limits are as they were.
-- `accounts` lists each owner who has usage or limits, once.
+  After `repair`, all usage equals the tally, and the limits, defaults and marks are as they were.
+- `accounts` lists each owner who has usage, limits of their own or the mark, once, and nobody else.
 
 **Work**
 - A check looks up at most two accounts, and finds them by following at most sixteen links. It ends,
@@ -123,14 +141,15 @@ storage/paths.stet.
 - A file's bytes and size are only tested. So are ext2's layout, and that a truncate frees just the
   blocks past the new end, with any pointer block that's left empty. The proofs only say that what it
   frees is released. tests/model.tests runs random histories beside a model that keeps no totals, and
-  compares usage, limits, deadlines, refusals and contents after each step. tests/sparse.tests compares
-  a file's bytes and blocks at every block size.
+  compares usage, limits, deadlines, refusals and contents after each step, with and without defaults
+  and marks. tests/sparse.tests compares a file's bytes and blocks at every block size.
 - Which failure a write reports, the order of `accounts`, and the corrections that `restore` returns
   are tested.
 - test/constant_work.stet checks that calls take about as long with 100,000 owners and files as with
-  100. That the tree keeps no needless branches is tested too. test/large.stet fills a disk with the
-  files of 200,000 users.
-- That saved books read back, that a lookup on disk finds the same account, and that a flipped bit or
-  a cut is refused, is only tested. `Ledger.load` checks on every call that what it read would be saved
-  as the very same bytes. That no bytes make it panic is only tested.
+  100, with and without a default. That the tree keeps no needless branches is tested too.
+  test/large.stet fills a disk with the files of 200,000 users, and puts them all over a default.
+- That saved books read back with their defaults and marks, that books from before there were defaults
+  still load, that a lookup on disk finds the same account, and that a flipped bit or a cut is refused,
+  is only tested. `Ledger.load` checks on every call that what it read would be saved as the very same
+  bytes. That no bytes make it panic is only tested.
 - That the disk has a free block is checked at each allocation.
