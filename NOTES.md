@@ -1,7 +1,14 @@
 # Notes
 
 ## Open questions
-None.
+- **What if the user who takes over has no room for the leaver's files?** The ticket doesn't say. Here
+  the whole handover is refused, and the leaver keeps their files, limits and mark, since rules 2 to 4
+  hold for any gift. To go ahead, raise that user's limits or name someone else. The alternative is to
+  let a handover pass limits, as a repair does.
+- **Should a handover outlast a restore of books that were saved before it?** Here the files stay with
+  their new user, but the leaver's old limits and mark come back, since a restore takes the saved ones.
+  That undoes rule 8, so save the books after a handover. The alternative is for saved books to record
+  handovers, so that a restore can tell which ones they lack.
 
 ## Rules that must always hold
 1. What I'm charged is what a fresh count of my files finds, pointer blocks included.
@@ -14,6 +21,9 @@ None.
    refused.
 7. If I follow a default, I'm refused and given deadlines exactly as if its limits were my own.
    Changing it changes nothing for anyone who doesn't follow it.
+8. Once I've handed a leaver's files to someone else, whoever gets that number next starts just as a
+   new user would, with no files.
+9. A handover changes no file's group or bytes, and no file that wasn't the leaver's.
 
 ## Other rules
 - There's one default for users and one for groups, with no limits at first. It's each owner's
@@ -39,6 +49,10 @@ None.
   time.
 - Receiving a file is growth, and can be refused or start a clock. An owner who stays the same isn't
   checked.
+- A handover is judged as one gift of all the leaver's files, by the limits of the user who takes over.
+  The leaver's limits and deadlines don't matter and aren't passed on, and no group is checked.
+- A handover with no files is never refused, and still takes off the leaver's limits and mark. One to
+  the leaver themselves changes nothing, not even those.
 - If several things stop a write, it reports the first of these: the file's size, the disk, the
   user and the group. For one owner, blocks come before files, and the hard limit before grace.
 - Overwriting a block is never refused. Holes cost nothing, but written zeros take blocks. A write of
