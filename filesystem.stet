@@ -257,6 +257,30 @@ pub fn FileSystem.change_owners(edit self, id: FileId, owners: Owners, now: Mome
   file.owners = owners
 }
 
+// Gives all of a leaver's files to another user, or none of them if that user lacks room, and takes
+// off the leaver's limits and mark. Returns the files' ids, in the order in which they were
+// created. It takes time in proportion to the number of files on the disk.
+pub fn FileSystem.hand_over(edit self, leaver: u32, successor: u32, now: Moment) -> List<FileId>
+    fails Refused {
+  if leaver == successor { return [] }
+
+  // This is the only step that can be refused, so it comes first. A transfer doesn't touch a group
+  // that stays the same, so any group will do.
+  from = Owners { user: leaver, group: 0 }
+  to = Owners { user: successor, group: 0 }
+  @ledger.transfer(from, to, @ledger.account(:user(leaver)).usage(), now) catch NotCharged(_) {
+    books_are_wrong()
+  }
+
+  @ledger.set_limits(:user(leaver), Limits {}, now)
+  @ledger.set_exempt(:user(leaver), false, now)
+
+  var ids = @files.filter_map((id, file) => if file.owners.user == leaver { id } else { none })
+  ids.sort_by_int(id => Int(id))  // Ids count up, but a removal reorders the map.
+  for id in ids { @files[id].owners.user = successor }
+  ids
+}
+
 // Recounts every file from the pointers on the disk, and returns where the books disagree.
 pub fn FileSystem.audit(self) -> List<Mismatch> {
   claim result.is_empty()

@@ -1,0 +1,134 @@
+// Handing a leaver's files to someone else, as a program that imports the package sees it.
+import quota { Account, Ledger, Limit, Limits, Owner, Owners, Refused, Usage }
+import quota/filesystem { FileId, FileSystem }
+
+fn day(number: Int) -> Moment { Moment.epoch() + number * 24h }
+
+fn kib(count: Size) -> List<u8> {
+  List.filled_by(count * 1024, at => u8(1 + (count + at) % 251))
+}
+
+fn on_blocks(limit: Limit) -> Limits { Limits { blocks: limit } }
+fn user(id: u32) -> Owners { Owners { user: id, group: 100 } }
+fn listed(ledger: Ledger) -> List<Owner> { ledger.accounts().map(((owner, _)) => owner) }
+fn usage(fs: FileSystem, owner: Owner) -> Usage { fs.ledger.account(owner).usage() }
+
+fn make_file(
+  edit fs: FileSystem,
+  owners: Owners,
+  size_in_kib: Size,
+  now: Moment = day(0),
+) -> FileId {
+  id = fs.create(owners, now)
+  fs.write(id, 0, kib(size_in_kib), now)
+  id
+}
+
+fn contents(fs: FileSystem, id: FileId) -> List<u8> {
+  var buffer = List.filled(64 * 1024, u8('?'))
+  size = fs.read(id, 0, edit buffer)
+  copy buffer[..size]
+}
+
+test "the files change user, and keep their ids, groups and bytes" {
+  var fs = FileSystem(1000)
+  first = make_file(edit fs, Owners { user: 1000, group: 100 }, 13)
+  second = make_file(edit fs, Owners { user: 1000, group: 200 }, 2)
+  _ = make_file(edit fs, Owners { user: 1001, group: 100 }, 5)
+
+  expect fs.hand_over(1000, 1001, day(0)) == [first, second]
+  expect contents(fs, first) == kib(13) and contents(fs, second) == kib(2)
+  expect fs.stat(first)?.owners == Owners { user: 1001, group: 100 }
+  expect fs.stat(second)?.owners == Owners { user: 1001, group: 200 }
+  expect listed(fs.ledger) == [:user(1001), :group(100), :group(200)]
+  expect usage(fs, :user(1001)) == Usage { blocks: 21, files: 3 }
+  expect usage(fs, :group(100)) == Usage { blocks: 19, files: 2 }
+  expect usage(fs, :group(200)) == Usage { blocks: 2, files: 1 }
+  expect fs.free_blocks() == 979
+}
+
+test "the ids come in order of creation, whatever was removed or given away" {
+  var fs = FileSystem(1000)
+  [a, b, c, d, e] =
+    [u32(6), 5, 5, 5, 5].map(id => fs.create(user(id), day(0))) else panic("five files")
+  fs.remove(b)
+  fs.change_owners(a, user(5), day(0))
+
+  expect fs.hand_over(5, 7, day(0)) == [a, c, d, e]
+  expect usage(fs, :user(7)) == Usage { files: 4 }
+  expect listed(fs.ledger) == [:user(7), :group(100)]
+}
+
+test "the leaver's limits and deadline are neither kept nor passed on" {
+  default = Limit { soft: 100, hard: 200 }
+  var fs = FileSystem(1000)
+  fs.set_default(:users, on_blocks(default), day(0))
+  fs.set_limits(:user(7), on_blocks(Limit { soft: 10, hard: 20 }), day(0))
+  file = make_file(edit fs, user(7), 13)
+  expect fs.ledger.account(:user(7)).blocks.deadline == day(7)
+
+  expect fs.hand_over(7, 8, day(9)) == [file]
+  expect usage(fs, :user(8)).blocks == 14 and usage(fs, :user(7)) == Usage {}
+  for id in [u32(7), 8] {
+    account = fs.ledger.account(:user(id))
+    expect account.blocks.limit == default and account.blocks_from_default
+    expect account.blocks.deadline is none
+  }
+
+  expect listed(fs.ledger) == [:user(8), :group(100)]
+  expect make_file(edit fs, user(7), 50, day(9)) succeeds
+}
+
+test "a leaver with no files still loses their limits and mark" {
+  var fs = FileSystem(1000)
+  fs.set_default(:users, on_blocks(Limit { hard: 20 }), day(0))
+  fs.set_exempt(:user(3), true, day(0))
+  fs.set_limits(:user(3), Limits { files: Limit { hard: 5 } }, day(0))
+
+  expect fs.hand_over(3, 4, day(0)).is_empty()
+  expect listed(fs.ledger).is_empty()
+  expect not fs.ledger.account(:user(3)).is_exempt and not fs.ledger.account(:user(4)).is_exempt
+
+  file = fs.create(user(3), day(0))
+  expect fs.write(file, 0, kib(20), day(0)) fails Refused {
+    owner: :user(3),
+    resource: :blocks,
+    reason: :hard_limit,
+  }
+}
+
+test "a group with the leaver's number is left as it is" {
+  var fs = FileSystem(1000)
+  fs.set_limits(:group(50), on_blocks(Limit { hard: 30 }), day(0))
+  handed = make_file(edit fs, Owners { user: 50, group: 50 }, 1)
+  kept = make_file(edit fs, Owners { user: 60, group: 50 }, 1)
+
+  expect fs.hand_over(50, 70, day(0)) == [handed]
+  expect fs.ledger.account(:group(50)).own_limits() == on_blocks(Limit { hard: 30 })
+  expect usage(fs, :group(50)) == Usage { blocks: 2, files: 2 }
+  expect fs.stat(kept)?.owners == Owners { user: 60, group: 50 }
+  expect listed(Ledger.load(fs.ledger.save())) == [:user(60), :user(70), :group(50)]
+}
+
+test "a handover to oneself, or from a stranger, changes nothing" {
+  var fs = FileSystem(1000)
+  fs.set_limits(:user(9), on_blocks(Limit { hard: 40 }), day(0))
+  file = make_file(edit fs, user(9), 3)
+  before = fs.ledger.save()
+
+  expect fs.hand_over(each(9, 12), 9, day(0)).is_empty()
+  expect fs.ledger.save() == before and fs.stat(file)?.owners == user(9)
+}
+
+test "a file with holes moves just the blocks that it holds" {
+  var fs = FileSystem(1000)
+  file = fs.create(user(1), day(0))
+  fs.write(file, 274_432, "x", day(0))
+
+  expect fs.hand_over(1, 2, day(0)) == [file]
+  expect fs.stat(file)?.size == 274_433 and fs.stat(file)?.blocks == 3
+  expect usage(fs, :user(2)) == Usage { blocks: 3, files: 1 }
+
+  fs.remove(file)
+  expect listed(fs.ledger).is_empty()
+}
