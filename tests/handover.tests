@@ -1,5 +1,5 @@
 // Handing a leaver's files to someone else, as a program that imports the package sees it.
-import quota { Account, Ledger, Limit, Limits, Owner, Owners, Refused, Usage }
+import quota { Account, Ledger, Limit, Limits, Owner, Owners, Refused, Resource, Usage }
 import quota/filesystem { FileId, FileSystem }
 
 fn day(number: Int) -> Moment { Moment.epoch() + number * 24h }
@@ -28,6 +28,11 @@ fn contents(fs: FileSystem, id: FileId) -> List<u8> {
   var buffer = List.filled(64 * 1024, u8('?'))
   size = fs.read(id, 0, edit buffer)
   copy buffer[..size]
+}
+
+fn refusal_of(edit fs: FileSystem, leaver: u32, successor: u32, now: Moment) -> Refused? {
+  _ = fs.hand_over(leaver, successor, now) catch refused { return refused }
+  none
 }
 
 test "the files change user, and keep their ids, groups and bytes" {
@@ -131,4 +136,81 @@ test "a file with holes moves just the blocks that it holds" {
 
   fs.remove(file)
   expect listed(fs.ledger).is_empty()
+}
+
+test "if there's room for only some of the files, the leaver keeps everything" {
+  (limits, resource) = each(
+    (on_blocks(Limit { hard: 15 }), Resource.blocks),
+    (Limits { files: Limit { hard: 1 } }, Resource.files),
+  )
+
+  var fs = FileSystem(1000)
+  fs.set_limits(:user(1), on_blocks(Limit { soft: 1 }), day(0))
+  fs.set_exempt(:user(1), true, day(0))
+  files = [2, 13].map(size => make_file(edit fs, user(1), size))
+  if each(true, false) {
+    fs.set_limits(:user(2), limits, day(0))
+  } else {
+    fs.set_default(:users, limits, day(0))
+  }
+
+  before = fs.ledger.save()
+  expect refusal_of(edit fs, 1, 2, day(1))
+    == Refused { owner: :user(2), resource, reason: :hard_limit }
+  expect fs.ledger.save() == before and files.all(id => fs.stat(id)?.owners == user(1))
+
+  fs.set_limits(:user(2), Limits { blocks: Limit { hard: 16 }, files: Limit { hard: 2 } }, day(1))
+  expect fs.hand_over(1, 2, day(1)) == files
+}
+
+test "a handover starts the successor's own clock, and is refused once that has run out" {
+  var fs = FileSystem(1000)
+  fs.set_default(:users, on_blocks(Limit { soft: 1 }), day(0))
+  for id in [u32(1), 2, 3] { _ = make_file(edit fs, user(id), 2) }
+
+  _ = fs.hand_over(1, 9, day(3))
+  expect fs.ledger.account(:user(9)).blocks.deadline == day(10)
+  _ = fs.hand_over(2, 9, day(9))
+  expect fs.ledger.account(:user(9)).blocks.deadline == day(10)
+  expect fs.hand_over(3, 9, day(10)) fails Refused {
+    owner: :user(9),
+    resource: :blocks,
+    reason: :grace_expired,
+  }
+}
+
+test "a limit doesn't stop a handover that adds nothing to what it counts" {
+  nothing = Limit { soft: 0, hard: 0 }
+  var fs = FileSystem(1000)
+  full = make_file(edit fs, Owners { user: 1, group: 0 }, 2)
+  empty = fs.create(Owners { user: 2, group: 0 }, day(0))
+  fs.set_default(:groups, Limits { blocks: nothing, files: nothing }, day(0))
+  group = fs.ledger.account(:group(0))
+  expect fs.hand_over(1, 3, day(8)) == [full]
+
+  fs.set_limits(:user(3), on_blocks(nothing), day(8))
+  expect fs.hand_over(2, 3, day(20)) == [empty]
+
+  fs.set_limits(:user(3), Limits { blocks: nothing, files: nothing }, day(20))
+  fs.set_exempt(:user(4), true, day(20))
+  expect fs.hand_over(4, 3, day(30)).is_empty()
+  expect listed(fs.ledger) == [:user(3), :group(0)] and fs.ledger.account(:group(0)) == group
+}
+
+test "books from before a handover bring back the leaver's limits and mark, and later ones don't" {
+  var fs = FileSystem(1000)
+  fs.set_limits(:user(1), on_blocks(Limit { soft: 1 }), day(0))
+  fs.set_exempt(:user(1), true, day(0))
+  file = make_file(edit fs, user(1), 2)
+  earlier = fs.ledger.save()
+  _ = fs.hand_over(1, 2, day(1))
+  later = fs.ledger.save()
+
+  _ = fs.restore(Ledger.load(earlier), day(2))
+  leaver = fs.ledger.account(:user(1))
+  expect leaver.own_limits() == on_blocks(Limit { soft: 1 }) and leaver.is_exempt
+  expect leaver.usage() == Usage {} and fs.stat(file)?.owners == user(2)
+
+  expect fs.restore(Ledger.load(later), day(2)).is_empty()
+  expect fs.ledger.account(:user(1)) == Account {}
 }
