@@ -14,6 +14,7 @@ data ModelFile { owners: Owners, bytes: List<u8> = [], written: Set<Int> = Set()
 
 type Model {
   files: Map<FileId, ModelFile> = Map(),
+  created: List<FileId> = [],
   limits: Map<(Owner, Resource), Limit> = Map(),
   defaults: Map<(OwnerKind, Resource), Limit> = Map(),
   exempt: Set<Owner> = Set(),
@@ -88,6 +89,11 @@ fn Model.period(self, resource: Resource) -> Duration {
 fn Model.judge(self, id: FileId, file: ModelFile) -> Outcome {
   var after = copy @files
   after[id] = file
+  @judge_all(after)
+}
+
+// What the spec says of making all of the files look like this, in one call.
+fn Model.judge_all(self, after: Map<FileId, ModelFile>) -> Outcome {
   if free_blocks(after) < 0 { return :problem(:disk_full) }
   for (owner, resource) in all_meters() {
     total = used(after, owner, resource)
@@ -154,6 +160,7 @@ fn create(edit fs: FileSystem, edit model: Model, edit rng: Rng) -> Outcome {
 
   expect expected == :done and not model.files.has(id)
   model.files[id] = file
+  model.created.push(id)
   expected
 }
 
@@ -184,6 +191,30 @@ fn change_owners(edit fs: FileSystem, edit model: Model, edit rng: Rng, id: File
   expected = model.judge(id, file)
   expect outcome_of(() => fs.change_owners(id, file.owners, model.now)) == expected
   if expected is :done { model.files[id] = file }
+  expected
+}
+
+fn hand_over(edit fs: FileSystem, edit model: Model, edit rng: Rng) -> Outcome {
+  leaver = any_id(edit rng)
+  successor = any_id(edit rng)
+  if leaver == successor {
+    expect fs.hand_over(leaver, successor, model.now).is_empty()
+    return :done
+  }
+
+  handed = model.created.filter(id => model.files.get(id)?.owners.user == leaver)
+  var after = copy model.files
+  for id in handed { after[id].owners.user = successor }
+  expected = model.judge_all(after)
+  returned = fs.hand_over(leaver, successor, model.now) catch refused {
+    expect expected == :refused(refused)
+    return expected
+  }
+
+  expect expected == :done and returned == handed
+  model.files = after
+  for resource in Resource.all { _ = model.limits.swap_remove((:user(leaver), resource)) }
+  _ = model.exempt.swap_remove(:user(leaver))
   expected
 }
 
@@ -247,7 +278,7 @@ fn take_step(
 
   if model.files.is_empty() { return create(edit fs, edit model, edit rng) }
   id = model.files.keys()[rng.below(model.files.size)]
-  match rng.below(20) {
+  match rng.below(21) {
     0..=2 => return create(edit fs, edit model, edit rng)
     3..=9 => return write(edit fs, edit model, edit rng, id)
     10..=12 => return change_owners(edit fs, edit model, edit rng, id)
@@ -261,6 +292,7 @@ fn take_step(
       model.grace = Grace { blocks: rng.below(3) * 10s, files: rng.below(3) * 10s }
       fs.set_grace(model.grace)
     }
+    19 => return hand_over(edit fs, edit model, edit rng)
     else => expect fs.restore(Ledger.load(fs.ledger.save()), model.now).is_empty()
   }
 
