@@ -27,6 +27,25 @@ fn write_many_blocks_at_once() {
   confirm(fs.audit().is_empty(), "a recount of the long write agrees")
 }
 
+// Removing every third file leaves the rest out of order, and half of those are the leaver's.
+fn hand_over_many_files() {
+  var fs = FileSystem(600_000, 16)
+  files = List.filled_by(600_000, n => {
+    file = fs.create(Owners { user: u32(n % 3), group: u32(n % 1000) }, now)
+    fs.write(file, 0, "hello", now)
+    file
+  })
+
+  for n in 0..files.size by 3 { fs.remove(files[n]) }
+  handed = fs.hand_over(1, 2, now)
+  confirm(handed == List.filled_by(200_000, n => files[3 * n + 1]), "the ids are in order")
+  confirm(
+    fs.ledger.account(:user(2)).usage() == Usage { blocks: 400_000, files: 400_000 },
+    "the successor is charged for every file",
+  )
+  confirm(fs.audit().is_empty(), "a recount of the handover agrees")
+}
+
 fn running_clocks(ledger: Ledger) -> Size {
   ledger.accounts().count(((_, account)) => account.blocks.deadline is not none)
 }
@@ -49,6 +68,7 @@ fn start_every_clock(edit fs: FileSystem) {
 
 fn main() {
   write_many_blocks_at_once()
+  hand_over_many_files()
 
   var fs = FileSystem(large_blocks + user_count)
   large = fs.create(Owners { user: 0, group: 0 }, now)
