@@ -53,6 +53,7 @@ write the bytes from `save` atomically, as `io.save` does.
 |-|-|
 | `create`, `write`, `read`, `truncate`, `remove`, `stat` | Work on files, which have ids and no names. |
 | `change_owners(id, owners, now)` | Gives a file away, with its whole charge. |
+| `hand_over(leaver, successor, now)` | Gives all of one user's files to another, and returns their ids in order of creation. The leaver's own limits and mark go, so their number is free for a new user. It fails with `Refused` if the successor has no room for all of the files. Save the books afterward, since restoring older ones brings back the leaver's limits and mark. |
 | `set_limits`, `set_default`, `set_exempt`, `set_grace`, `ledger` | Set the policy, and read the books. |
 | `audit()` | Recounts from the pointers on the disk, and lists any disagreements. |
 | `restore(ledger, now)` | Switches to saved books, with their limits, defaults, marks, deadlines and grace periods, and corrects their usage by a recount. |
@@ -63,7 +64,8 @@ NOTES.md has the finer rules.
 A lookup passes at most eight branches, however many owners there are. With a million users the work
 is much the same, but it waits for memory. Adding an owner takes amortized constant time. Setting
 a default visits each user or each group that has a record, at about 25 ns each. These figures are
-from bench/main.stet, built with `stet build bench/main.stet`.
+from bench/main.stet, built with `stet build bench/main.stet`. A handover takes time in proportion
+to the number of files on the disk.
 
 | Users | `check` | `charge` | `transfer` | On disk, for each user with block limits |
 |-|-|-|-|-|
@@ -100,8 +102,9 @@ growth.
 - No limit stops a truncate or a remove, and the books always cover what they release. Neither one
   adds to anyone's usage, changes a limit, or starts or moves a deadline.
 - A `FileSystem` takes on just the limits, defaults, marks and grace periods that it's given, and no
-  work on a file changes them. After `restore` they're those of the saved books, and so is the
-  deadline of anyone who had one there and is still over that soft limit.
+  work on a file changes them, except that a handover takes off the leaver's. After `restore` they're
+  those of the saved books, and so is the deadline of anyone who had one there and is still over that
+  soft limit.
 
 **Defaults and marks**
 - In every ledger, an owner's limits in force for a resource are their kind's default if they were
@@ -127,6 +130,18 @@ growth.
   After `repair`, all usage equals the tally, and the limits, defaults and marks are as they were.
 - `accounts` lists each owner who has usage, limits of their own or the mark, once, and nobody else.
 
+**Handovers**
+- A handover to another user succeeds exactly when that user has room for the leaver's whole charge.
+  One that fails, or that names the same user twice, changes nothing.
+- Otherwise each of the leaver's files becomes the successor's, and the call returns just their ids,
+  oldest first. The leaver then has no files, and the account of a user whom the books have never
+  seen.
+- The successor gains exactly the leaver's usage, and keeps their own limits, mark and any running
+  deadline. They don't grow past a hard limit or after their deadline. No other account changes, and
+  nor does a default or a grace period.
+- It changes no byte on the disk, no file's id, group, size or pointers, and no file that wasn't the
+  leaver's.
+
 **Work**
 - A check looks up at most two accounts, and finds them by following at most sixteen links. It ends,
   never panics and doesn't allocate. The claims count calls, so they wouldn't see a loop that was
@@ -143,11 +158,12 @@ storage/paths.stet.
   frees is released. tests/model.tests runs random histories beside a model that keeps no totals, and
   compares usage, limits, deadlines, refusals and contents after each step, with and without defaults
   and marks. tests/sparse.tests compares a file's bytes and blocks at every block size.
-- Which failure a write reports, the order of `accounts`, and the corrections that `restore` returns
-  are tested.
+- Which failure a write or a handover reports, the order of `accounts`, and the corrections that
+  `restore` returns are tested.
 - test/constant_work.stet checks that calls take about as long with 100,000 owners and files as with
   100, with and without a default. That the tree keeps no needless branches is tested too.
-  test/large.stet fills a disk with the files of 200,000 users, and puts them all over a default.
+  test/large.stet fills a disk with the files of 200,000 users, and puts them all over a default. It
+  also hands over 200,000 files in one call.
 - That saved books read back with their defaults and marks, that books from before there were defaults
   still load, that a lookup on disk finds the same account, and that a flipped bit or a cut is refused,
   is only tested. `Ledger.load` checks on every call that what it read would be saved as the very same
