@@ -53,7 +53,7 @@ write the bytes from `save` atomically, as `io.save` does.
 |-|-|
 | `create`, `write`, `read`, `truncate`, `remove`, `stat` | Work on files, which have ids and no names. |
 | `change_owners(id, owners, now)` | Gives a file away, with its whole charge. |
-| `hand_over(leaver, successor, now)` | Gives all of one user's files to another, and returns their ids in order of creation. The leaver's own limits and mark go, so their number is free for a new user. It fails with `Refused` if the successor has no room for all of the files. Save the books afterward, since restoring older ones brings back the leaver's limits and mark. |
+| `hand_over(leaver, successor, now)` | Gives all of one user's files to another, and returns their ids in order of creation. The leaver's own limits and mark go, so their number is free for a new user. It fails with `Refused` if the successor has no room for all of the files. Save the books afterward, since restoring older ones brings back the leaver's limits and mark, and can bring back their deadline. |
 | `set_limits`, `set_default`, `set_exempt`, `set_grace`, `ledger` | Set the policy, and read the books. |
 | `audit()` | Recounts from the pointers on the disk, and lists any disagreements. |
 | `restore(ledger, now)` | Switches to saved books, with their limits, defaults, marks, deadlines and grace periods, and corrects their usage by a recount. |
@@ -73,11 +73,12 @@ to the number of files on the disk.
 | 1,000,000 | 240 ns | 440 ns | 550 ns | 21 bytes |
 
 ## What's proved
-Unless it says otherwise, a proof is about the calls that return or fail, and doesn't rule out a
-panic.
+The proofs cover the books in memory, and which blocks each file holds. Saving and loading the books
+is only tested, and so are a file's bytes. A proof doesn't rule out a panic unless it says so below.
 
-**Usage equals a fresh count.** These hold after every call on a `FileSystem`, even one that's added
-later.
+**Usage equals a fresh count**
+
+These hold after every call on a `FileSystem`.
 - Each user and group is charged for exactly their files, and for the blocks that those files'
   pointers lead to on the disk, pointer blocks included. So its `audit` finds nothing.
 - No block is in two files, or is both free and in a file. The free blocks and the files' blocks add
@@ -87,33 +88,35 @@ A program that uses `Ledger` by itself has to pass the right amounts, and can ch
 
 **Limits and grace**
 
-Blocks and files are judged apart: each has its own limits and deadline, which stop only its own
-growth.
-- A charge is refused exactly when it adds to something of which the user or the group would then
-  have more than a hard limit, more than a soft limit with no grace left, or more than 2^56. `check`
-  gives the same answer, with the same reason.
-- A create is refused exactly when a charge of one file would be. A write to a file succeeds exactly
-  when it's empty, or it ends within the largest file and the blocks that it lacks fit on the disk
-  and in both quotas. It allocates none until its charge has been accepted.
+An owner is a user or a group, and their limits here are those in force, whether their own or the
+default's. Blocks and files each have their own limits and deadline, which stop only their own growth.
+- An owner has room to grow unless they'd then be over a hard limit, over a soft limit with no grace
+  left, or over 2^56 blocks or files. Adding nothing needs no room.
+- A charge succeeds exactly when both the user and the group have room. `check` gives the same
+  answer, with the same reason.
+- A create succeeds exactly when both have room for one more file.
+- A write to an existing file succeeds exactly when it ends within `max_file_size()`, and the disk
+  and both owners have room for its new blocks, or when it has no bytes. No block is allocated until
+  the charge has been accepted.
 - No charge, transfer, create, write or change of owners makes anyone grow past a hard limit or after
-  their deadline, changes a limit, or moves a deadline that's still running.
+  their deadline. None of them changes a limit or moves a deadline.
 - An owner has a deadline exactly while they're over a soft limit. A new one is a whole grace period
   away, whichever call starts it.
 - No limit stops a truncate or a remove, and the books always cover what they release. Neither one
   adds to anyone's usage, changes a limit, or starts or moves a deadline.
-- A `FileSystem` takes on just the limits, defaults, marks and grace periods that it's given, and no
-  work on a file changes them, except that a handover takes off the leaver's. After `restore` they're
-  those of the saved books, and so is the deadline of anyone who had one there and is still over that
-  soft limit.
+- A `FileSystem` has just the limits, defaults, exempt marks and grace periods that you set. Work on
+  files doesn't change them, except that a handover takes off the leaver's limits and mark.
+- `restore` replaces all of those with the ones in the ledger that you pass. Anyone who has a
+  deadline in that ledger gets it back, if they're still over its soft limit.
 
-**Defaults and marks**
-- In every ledger, an owner's limits in force for a resource are their kind's default if they were
-  given neither limit for it and aren't exempt, and otherwise just their own. Their account says
-  which. That holds for an owner with no record too, and after a load, a repair or a restore.
-- The rules above are about the limits in force. An owner who follows a default gets the same
-  deadlines and refusals as if they had been given its limits.
+**Defaults and exempt marks**
+- An owner follows the default for blocks if they have no limit of their own on blocks and aren't
+  exempt. Otherwise only their own limits bind. The same goes for files, and their account says which
+  applies. That holds for an owner with no record too, and after a load, a repair or a restore.
+- An owner who follows a default gets the same deadlines and refusals as if they had been given its
+  limits.
 - A new default changes nobody's usage, own limits or mark, and moves no running deadline. It changes
-  nothing for the other kind of owner, or for a resource that doesn't follow it.
+  limits and deadlines only for those who follow it.
 - `set_exempt` keeps the owner's usage and own limits, moves no running deadline, and changes nobody
   else. `set_limits` keeps the mark, and no call on a ledger but `set_default` changes a default.
 
@@ -134,8 +137,9 @@ growth.
 - A handover to another user succeeds exactly when that user has room for the leaver's whole charge.
   One that fails, or that names the same user twice, changes nothing.
 - Otherwise each of the leaver's files becomes the successor's, and the call returns just their ids,
-  oldest first. The leaver then has no files, and the account of a user whom the books have never
-  seen.
+  oldest first. The leaver then has no files, and their account is like a new user's. But if you
+  restore books from before the handover, whoever has that number gets the leaver's limits and mark,
+  and can get their old deadline.
 - The successor gains exactly the leaver's usage, and keeps their own limits, mark and any running
   deadline. They don't grow past a hard limit or after their deadline. No other account changes, and
   nor does a default or a grace period.
@@ -143,9 +147,8 @@ growth.
   leaver's.
 
 **Work**
-- A check looks up at most two accounts, and finds them by following at most sixteen links. It ends,
-  never panics and doesn't allocate. The claims count calls, so they wouldn't see a loop that was
-  added beside the search. That's left to a test.
+- A check looks up at most two accounts, and follows at most sixteen links of the tree. It ends,
+  never panics and doesn't allocate. That it does no other slow work is only tested.
 - No bytes can make `Image.open` or `Image.account` panic, and a lookup reads at most nine nodes.
 
 The terms that these claims use are at the ends of quota.stet, filesystem.stet,
@@ -153,13 +156,14 @@ books/account.stet and books/meter.stet, and in books/tree_shape.stet, storage/s
 storage/paths.stet.
 
 ## What's tested, or checked as it runs
-- A file's bytes and size are only tested. So are ext2's layout, and that a truncate frees just the
-  blocks past the new end, with any pointer block that's left empty. The proofs only say that what it
-  frees is released. tests/model.tests runs random histories beside a model that keeps no totals, and
-  compares usage, limits, deadlines, refusals and contents after each step, with and without defaults
-  and marks. tests/sparse.tests compares a file's bytes and blocks at every block size.
-- Which failure a write or a handover reports, the order of `accounts`, and the corrections that
-  `restore` returns are tested.
+- A file's bytes and size are only tested. So are ext2's layout, the value of `max_file_size()`, and
+  that a truncate frees just the blocks past the new end, with any pointer block that's left empty.
+  The proofs only say that what it frees is released. tests/model.tests runs random histories beside a
+  model that keeps no totals, and compares usage, limits, deadlines, refusals and contents after each
+  step, with and without defaults and marks. tests/sparse.tests compares a file's bytes and blocks at
+  every block size.
+- The reason that a failure gives is only tested, except for `charge` and `check`. So are the order of
+  `accounts`, and the corrections that `restore` returns.
 - test/constant_work.stet checks that calls take about as long with 100,000 owners and files as with
   100, with and without a default. That the tree keeps no needless branches is tested too.
   test/large.stet fills a disk with the files of 200,000 users, and puts them all over a default. It
