@@ -43,3 +43,47 @@ These also do as NOTES.md says, and the ticket on defaults has settled them:
   a user with their own soft 15 took 905.
 - Books with a forged root and a right checksum show 0 blocks in a lookup on disk, for a user who has
   5. `Ledger.load` refuses them.
+
+## 2027-01-07, at 97336d2
+**No bug found.** This looked where the review above didn't, again from separate programs.
+- `Ledger` by itself: 400,000 random calls beside a model in Python. They included releases and
+  transfers of what was never charged, repairs from wrong tallies, totals that overflow, ids that
+  differ in one digit, and grace of 0 or a few microseconds. Every failure's reason and every
+  correction agreed, in a plain build and a release. So did 100,000 of the calls in JavaScript.
+- After each of those calls, the saved bytes matched those of a second writer of the format, and a
+  lookup on disk matched the model.
+- The program from before defaults (ea21485) and today's gave the same answers and saved the same bytes
+  over 100,000 calls that set no default or mark.
+- 15 ways for an importer to get around the rules, such as editing `fs.ledger`, a `Tally` or a file's
+  owners, or passing a negative grace period. None compiles.
+- A million files, with 20 million replaced one at a time under random users. That didn't slow down,
+  and the audit found nothing. Once the files and limits were gone, handovers and audits took
+  microseconds. Sparse files of the largest size were audited and cut down to nothing, with blocks of
+  16 bytes, 1 KiB and 32 KiB.
+
+### For the owner to decide
+The four questions above are still open. These too do as README.md or NOTES.md says, and could hurt a
+user. The worst is first. Each disk has 1,000 blocks of 1 KiB, and a week of grace.
+
+1. **Whoever may give files away can fill the disk, or use up someone else's quota.** The users'
+   default is soft 10, hard 20 blocks. User 1 writes a 10 KiB file, gives it to a user number that
+   nobody has, and repeats. That takes 970 blocks, none of them charged to user 1. Or user 1 gives 19
+   files of 1 KiB to user 2, who had one: user 2's clock starts, and their next block is refused.
+   NOTES.md says that the package doesn't ask who may give files away. Should README.md tell callers to
+   keep `change_owners` for administrators?
+2. **One call with a clock that's ahead gives grace that outlasts the mistake.** User 1 has 12 blocks.
+   Set a default of soft 10 with the time at day 3,650, and their deadline is day 3,657. It stays there
+   after the default, their limits and a shorter grace period are set on day 1, and they take 900 more
+   blocks on day 365. NOTES.md's way out is to raise the soft limit and put it back. Should a deadline
+   that's more than a grace period away be brought in?
+3. **Restoring before the files are back forgets deadlines.** The default is soft 10 blocks, and user 1
+   writes 12 KiB on day 0. Save on day 9, when their grace has run out. On a new file system, restore
+   and then write the file again: they have until day 16. Write it first and then restore: their
+   deadline is still day 7. Only the books are saved, so every restart has to choose an order. Should
+   README.md give it?
+4. **Whoever can write the saved books can make themselves exempt.** The default is hard 20 blocks. Set
+   bit 0x40 in user 1's record, and recompute the checksum. `Ledger.load` accepts that, `restore`
+   returns no corrections, and user 1 writes 900 KiB. Should README.md say to protect the file?
+5. **`Image.open(bytes).account(owner)`, as README.md writes it, reads the whole file each time.** With
+   a million users that's 0.38 ms a lookup, which would be six minutes for them all. Opened once, they
+   all take 0.07 s. Should README.md show the two steps apart?
