@@ -21,6 +21,21 @@ type Model {
   deadlines: Map<(Owner, Resource), Moment> = Map(),
   grace: Grace = Grace { blocks: 20s, files: 10s },
   now: Moment = Moment.epoch(),
+  shelf: List<Books> = [],
+}
+
+// Saved books, and what the model held when they were saved.
+data Books {
+  bytes: List<u8>,
+  limits: Map<(Owner, Resource), Limit>,
+  defaults: Map<(OwnerKind, Resource), Limit>,
+  exempt: Set<Owner>,
+  deadlines: Map<(Owner, Resource), Moment>,
+  grace: Grace,
+  // Whether the running file system saved them or was restored from them, and whom it has handed
+  // over since.
+  is_known: Bool = true,
+  leavers: Set<Owner> = Set(),
 }
 
 type Outcome = done | refused(Refused) | problem(Problem)
@@ -215,7 +230,76 @@ fn hand_over(edit fs: FileSystem, edit model: Model, edit rng: Rng) -> Outcome {
   model.files = after
   for resource in Resource.all { _ = model.limits.swap_remove((:user(leaver), resource)) }
   _ = model.exempt.swap_remove(:user(leaver))
+
+  model.shelf.retain(books => books.is_known)  // Nothing is promised of the others from here on.
+  for edit books in model.shelf { _ = books.leavers.add(:user(leaver)) }
   expected
+}
+
+fn save(fs: FileSystem, edit model: Model) {
+  model.shelf.push(Books {
+    bytes: fs.ledger.save(),
+    limits: model.limits,
+    defaults: model.defaults,
+    exempt: model.exempt,
+    deadlines: model.deadlines,
+    grace: model.grace,
+  })
+}
+
+// Goes back to any of the saved books, except for the numbers that were handed over since.
+fn restore(edit fs: FileSystem, edit model: Model, edit rng: Rng) {
+  at = rng.below(model.shelf.size)
+  model.shelf[at].is_known = true
+  books = model.shelf[at]
+  ledger = Ledger.load(books.bytes)
+  corrections = fs.restore(ledger, model.now)
+  for owner in all_owners() {
+    recorded = ledger.account(owner).usage()
+    counted = fs.ledger.account(owner).usage()
+    expect corrections
+        .filter(each => each.owner == owner)
+        .map(each => (each.recorded, each.counted))
+      == if recorded == counted { [] } else { [(recorded, counted)] }
+  }
+
+  model.defaults = books.defaults
+  model.grace = books.grace
+  model.limits.retain(((owner, _), _) => books.leavers.has(owner))
+  model.deadlines.retain(((owner, _), _) => books.leavers.has(owner))
+  model.exempt.retain(owner => books.leavers.has(owner))
+  for meter in all_meters() {
+    if books.leavers.has(meter.0) { continue }
+    if books.limits.get(meter) is some(limit) { model.limits[meter] = limit }
+    if books.deadlines.get(meter) is some(deadline) { model.deadlines[meter] = deadline }
+    if books.exempt.has(meter.0) { _ = model.exempt.add(meter.0) }
+  }
+}
+
+// Puts the files on a new file system, which knows none of the saved books, and restores some.
+fn restart(edit fs: FileSystem, edit model: Model, edit rng: Rng) {
+  fs = FileSystem(disk_blocks, block_size)
+  files = model.files.values()
+  model.files = Map()
+  model.created = []
+  for file in files {
+    id = fs.create(file.owners, model.now)
+    for index in file.written {
+      offset = index * block_size
+      fs.write(id, offset, file.bytes[offset..].first_items(block_size), model.now)
+    }
+
+    fs.truncate(id, file.bytes.size)
+    model.files[id] = file
+    model.created.push(id)
+  }
+
+  for edit books in model.shelf {
+    books.is_known = false
+    books.leavers = Set()
+  }
+
+  restore(edit fs, edit model, edit rng)
 }
 
 fn outcome_of(call: fn() fails Refused | Problem) -> Outcome {
@@ -271,6 +355,16 @@ fn take_step(
       0 => set_default(edit fs, edit model, edit rng)
       1 => set_exempt(edit fs, edit model, edit rng)
       else => set_limits(edit fs, edit model, any_owner(edit rng), Limits {})
+    }
+
+    return :done
+  }
+
+  if rng.below(8) == 0 {
+    match if model.shelf.is_empty() { 0 } else { rng.below(8) } {
+      0..=2 => save(fs, edit model)
+      3..=6 => restore(edit fs, edit model, edit rng)
+      else => restart(edit fs, edit model, edit rng)
     }
 
     return :done
@@ -342,15 +436,15 @@ fn run_history(seed: u64, steps: Size, uses_defaults: Bool) -> List<Outcome> {
 }
 
 test "the file system agrees with the model" (seed: u64) {
-  _ = run_history(seed, 100, uses_defaults: false)
+  _ = run_history(seed, 120, uses_defaults: false)
 }
 
 test "it agrees with defaults and marks too" (seed: u64) {
-  _ = run_history(seed, 100, uses_defaults: true)
+  _ = run_history(seed, 120, uses_defaults: true)
 }
 
 test "a long history agrees too, and meets every kind of refusal" {
-  outcomes = run_history(1, 3000, uses_defaults: each(false, true))
+  outcomes = run_history(1, 3500, uses_defaults: each(false, true))
   expect outcomes.has(:problem(:disk_full)) and outcomes.has(:problem(:file_too_large))
   for (owner, resource) in all_meters() {
     expect outcomes.has(:refused(Refused { owner, resource, reason: :hard_limit }))
