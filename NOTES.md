@@ -1,14 +1,7 @@
 # Notes
 
 ## Open questions
-- **What if the user who takes over has no room for the leaver's files?** The ticket doesn't say. Here
-  the whole handover is refused, and the leaver keeps their files, limits and mark, since rules 2 to 4
-  hold for any gift. To go ahead, raise that user's limits or name someone else. The alternative is to
-  let a handover pass limits, as a repair does.
-- **Should a handover outlast a restore of books that were saved before it?** Here the files stay with
-  their new user, but the leaver's old limits and mark come back, since a restore takes the saved ones.
-  That undoes rule 8, so save the books after a handover. The alternative is for saved books to record
-  handovers, so that a restore can tell which ones they lack.
+None.
 
 ## Rules that must always hold
 1. What I'm charged is what a fresh count of my files finds, pointer blocks included.
@@ -22,7 +15,8 @@
 7. If I follow a default, I'm refused and given deadlines exactly as if its limits were my own.
    Changing it changes nothing for anyone who doesn't follow it.
 8. Once I've handed a leaver's files to someone else, whoever gets that number next starts just as a
-   new user would, with no files.
+   new user would, with no files. They never get the leaver's limits, mark or deadline, even when I
+   restore that file system's earlier books.
 9. A handover changes no file's group or bytes, and no file that wasn't the leaver's.
 
 ## Other rules
@@ -51,20 +45,28 @@
   checked.
 - A handover is judged as one gift of all the leaver's files, by the limits of the user who takes over.
   The leaver's limits and deadlines don't matter and aren't passed on, and no group is checked.
-- A handover with no files is never refused, and still takes off the leaver's limits and mark. One to
-  the leaver themselves changes nothing, not even those.
+- A handover with no files is never refused, and still takes off the leaver's limits and mark. It
+  outlasts a restore even if the leaver had no record. One that's refused, or is to the leaver
+  themselves, changes nothing, and doesn't affect a later restore.
 - If several things stop a write, it reports the first of these: the file's size, the disk, the
   user and the group. For one owner, blocks come before files, and the hard limit before grace.
 - Overwriting a block is never refused. Holes cost nothing, but written zeros take blocks. A write of
   no bytes doesn't extend a file.
 - A repair records what was counted even if that's over a hard limit. It keeps limits, defaults and
   marks, and a deadline if the owner is still over the soft limit.
-- A restore takes the saved defaults, marks and deadlines, and not the live ones. So old books can give
-  fresh grace to someone whose grace had run out, or bring back a deadline that had been cleared.
+- A restore takes the saved defaults, marks and deadlines, and not the live ones, except for a user
+  number that was handed over since. So old books can give fresh grace to someone whose grace had run
+  out, or bring back a deadline that had been cleared.
+- A number that was handed over since is still held to the saved default, if it follows the default.
+  If that newly puts it over a soft limit, it gets one of the saved grace periods from the restore.
 - A repair and a restore both hold an owner whom the recount discovers to the default.
 - An owner is listed, and has a record, exactly when they have usage, limits of their own or the mark.
 - The tree is saved whole, and never updated in place. A lookup on disk doesn't check the whole tree.
 - Books from before there were defaults still load and can be looked up, with no defaults and no
   marks. Books that have neither are still saved in that form, and the older program refuses the rest.
+- Books take a third form, which older programs refuse, once their file system has had a handover. They
+  keep it on a file system that's restored from them.
+- Books count up to 2^64 - 1 handovers. Only forged ones can reach that, and then every restore treats
+  its books as earlier than each further handover.
 - The checksum catches damage, and not forgery. Nothing shows who wrote the books.
 - Only the books are saved. The simulated disk and its files live in memory.

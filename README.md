@@ -53,12 +53,22 @@ write the bytes from `save` atomically, as `io.save` does.
 |-|-|
 | `create`, `write`, `read`, `truncate`, `remove`, `stat` | Work on files, which have ids and no names. |
 | `change_owners(id, owners, now)` | Gives a file away, with its whole charge. |
-| `hand_over(leaver, successor, now)` | Gives all of one user's files to another, and returns their ids in order of creation. The leaver's own limits and mark go, so their number is free for a new user. It fails with `Refused` if the successor has no room for all of the files. Save the books afterward, since restoring older ones brings back the leaver's limits and mark, and can bring back their deadline. |
+| `hand_over(leaver, successor, now)` | Gives all of one user's files to another, and returns their ids in order of creation. The leaver's own limits and mark go, so their number is free for a new user. It fails with `Refused` if the successor has no room for all of the files. Save the books afterward, as below. |
 | `set_limits`, `set_default`, `set_exempt`, `set_grace`, `ledger` | Set the policy, and read the books. |
 | `audit()` | Recounts from the pointers on the disk, and lists any disagreements. |
-| `restore(ledger, now)` | Switches to saved books, with their limits, defaults, marks, deadlines and grace periods, and corrects their usage by a recount. |
+| `restore(ledger, now)` | Switches to saved books, with their limits, defaults, marks, deadlines and grace periods, and corrects their usage by a recount. It doesn't undo a handover. |
 
 NOTES.md has the finer rules.
+
+### Handovers and restores
+A handover outlasts a restore on the file system where it was done. With books from before the
+handover, the leaver's number keeps the own limits and mark that it has when the restore begins. It
+keeps any running deadline too, if it's still over the soft limit then in force. Everything else is
+restored, and books from after the handover are restored in full.
+
+That's promised only for books that this file system saved, or was restored from, before the handover.
+**Save the books after each handover,** since a restart forgets it. On a new file system, earlier books
+bring back the leaver's limits and mark, and can bring back their deadline.
 
 ## Speed
 A lookup passes at most eight branches, however many owners there are. With a million users the work
@@ -107,7 +117,8 @@ default's. Blocks and files each have their own limits and deadline, which stop 
 - A `FileSystem` has just the limits, defaults, exempt marks and grace periods that you set. Work on
   files doesn't change them, except that a handover takes off the leaver's limits and mark.
 - `restore` replaces all of those with the ones in the ledger that you pass. Anyone who has a
-  deadline in that ledger gets it back, if they're still over its soft limit.
+  deadline in that ledger gets it back, if they're still over its soft limit. The exception is a user
+  number that was handed over since.
 
 **Defaults and exempt marks**
 - An owner follows the default for blocks if they have no limit of their own on blocks and aren't
@@ -137,9 +148,7 @@ default's. Blocks and files each have their own limits and deadline, which stop 
 - A handover to another user succeeds exactly when that user has room for the leaver's whole charge.
   One that fails, or that names the same user twice, changes nothing.
 - Otherwise each of the leaver's files becomes the successor's, and the call returns just their ids,
-  oldest first. The leaver then has no files, and their account is like a new user's. But if you
-  restore books from before the handover, whoever has that number gets the leaver's limits and mark,
-  and can get their old deadline.
+  oldest first. The leaver then has no files, and their account is like a new user's.
 - The successor gains exactly the leaver's usage, and keeps their own limits, mark and any running
   deadline. They don't grow past a hard limit or after their deadline. No other account changes, and
   nor does a default or a grace period.
@@ -160,8 +169,8 @@ storage/paths.stet.
   that a truncate frees just the blocks past the new end, with any pointer block that's left empty.
   The proofs only say that what it frees is released. tests/model.tests runs random histories beside a
   model that keeps no totals, and compares usage, limits, deadlines, refusals and contents after each
-  step, with and without defaults and marks. tests/sparse.tests compares a file's bytes and blocks at
-  every block size.
+  step, with and without defaults and marks. Its histories restore old books, and restart from them.
+  tests/sparse.tests compares a file's bytes and blocks at every block size.
 - The reason that a failure gives is only tested, except for `charge` and `check`. So are the order of
   `accounts`, and the corrections that `restore` returns.
 - test/constant_work.stet checks that calls take about as long with 100,000 owners and files as with

@@ -42,6 +42,10 @@ pub type FileSystem {
   files: Map<FileId, File>,
   next_id: Size,
   pub readonly ledger: Ledger,
+  // No books that it has held were of a later generation than this.
+  newest_generation: u64,
+  // For each number that was handed over here, the newest generation before its last handover.
+  leavers: Map<u32, u64>,
   block_count: ProofOnly<u32>,
 }
   // Each owner is charged for exactly their files, and for the blocks that are recorded for those.
@@ -71,6 +75,8 @@ pub fn FileSystem.new(
     files: Map(),
     next_id: 1,
     ledger: Ledger(grace),
+    newest_generation: 0,
+    leavers: Map(),
     block_count: proof_only(block_count),
   }
 }
@@ -300,6 +306,12 @@ pub fn FileSystem.hand_over(edit self, leaver: u32, successor: u32, now: Moment)
   @ledger.set_limits(:user(leaver), Limits {}, now)
   @ledger.set_exempt(:user(leaver), false, now)
 
+  // Only forged books can use up the generations. All books then count as earlier than this
+  // handover, where wrapping around would make the leaver's count as later.
+  @leavers[leaver] = @newest_generation
+  @newest_generation = @newest_generation.saturating_add(1)
+  @ledger.generation = @newest_generation
+
   ids = ids_of(@files, leaver)
   reassign(edit @files, leaver, successor)
   ids
@@ -349,13 +361,29 @@ pub fn FileSystem.audit(self) -> List<Mismatch> {
 
 // Switches to other books, such as saved ones, with their limits, defaults, marks, deadlines and
 // grace periods. Their usage may be out of date, so it's corrected by a recount, and the
-// corrections are returned.
+// corrections are returned. A number that was handed over since those books keeps the own limits,
+// mark and deadlines that it has now, since the saved ones are the leaver's.
 pub fn FileSystem.restore(edit self, take ledger: Ledger, now: Moment) -> List<Mismatch> {
-  claim @ledger.keeps_terms(ledger, now)
+  claim @ledger.grace == ledger.grace and @ledger.defaults == ledger.defaults
+  claim every owner: Owner {
+    (old self).is_handed_over_since(owner, ledger)
+      or (@ledger.account(owner).has_terms_of(ledger.account(owner))
+        and @ledger.account(owner).keeps_time(ledger.account(owner), ledger.grace, now))
+  }
 
   count = @recount()
-  @ledger = ledger
-  @ledger.repair(count, now)
+  generation = ledger.generation
+  live = replace(edit @ledger, ledger)
+  corrections = @ledger.repair(count, now)
+  @newest_generation = max(@newest_generation, generation)
+  for leaver, last_before in @leavers {
+    if generation <= last_before {
+      @ledger.carry_over(:user(leaver), live, now)
+      @ledger.generation = @newest_generation  // The books no longer lack that handover.
+    }
+  }
+
+  corrections
 }
 
 // This ignores File.blocks, which is one of the running totals that it's meant to check.
@@ -413,6 +441,13 @@ spec fn FileSystem.allows_change(self, id: FileId, to: Owners, now: Moment) -> B
       or @ledger.account(:user(to.user)).allows(amount, @ledger.grace, now))
     and (to.group == file.owners.group
       or @ledger.account(:group(to.group)).allows(amount, @ledger.grace, now))
+}
+
+// Whether an owner's number was handed over here after the time of some books.
+spec fn FileSystem.is_handed_over_since(self, owner: Owner, books: Ledger) -> Bool {
+  owner is :user(user)
+    and @leavers.get(user) is some(last_before)
+    and books.generation <= last_before
 }
 
 spec fn FileSystem.changes_only(self, id: FileId, before: FileSystem) -> Bool {

@@ -37,6 +37,8 @@ pub type Ledger {
   groups: Tree<Account>,
   pub readonly grace: Grace,
   pub readonly defaults: Defaults = Defaults {},
+  // A file system advances this at each handover, to tell earlier books from later ones.
+  internal generation: u64 = 0,
 }
   claim @users.is_valid() and @groups.is_valid()
   claim has_no_blanks(@users) and has_no_blanks(@groups)
@@ -107,6 +109,13 @@ pub fn Ledger.set_exempt(edit self, owner: Owner, is_exempt: Bool, now: Moment) 
   current = @account(owner)
   default = @defaults.of(owner.kind())
   @store(owner, current.with_terms(current.own_limits(), is_exempt, default, @grace, now))
+}
+
+// Takes over an owner's account from other books, and holds it to these books' default.
+internal fn Ledger.carry_over(edit self, owner: Owner, from: Ledger, now: Moment) {
+  kept = from.account(owner)
+  default = @defaults.of(owner.kind())
+  @store(owner, kept.with_terms(kept.own_limits(), kept.is_exempt, default, @grace, now))
 }
 
 // Replaces the default for users or for groups. It acts at once on all who follow it, as setting
@@ -329,7 +338,7 @@ pub fn Ledger.repair(edit self, count: Tally, now: Moment) -> List<Mismatch> {
 
 // Returns the books in their on-disk form. Equal books give equal bytes, however they came about.
 pub fn Ledger.save(self) -> List<u8> {
-  image.write(@grace, @defaults, @users.sorted(), @groups.sorted())
+  image.write(@grace, @defaults, @generation, @users.sorted(), @groups.sorted())
 }
 
 // Reads what `save` returned. It accepts nothing else.
@@ -342,6 +351,7 @@ pub fn Ledger.load(bytes: [u8]) -> Ledger fails Damaged {
     groups: Tree.new(),
     grace: saved.grace,
     defaults: saved.defaults,
+    generation: saved.generation,
   }
 
   image.each_record(saved, (owner, stored) => ledger.store(owner, stored))

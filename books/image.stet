@@ -1,14 +1,16 @@
 // The books on disk. nodes.stet describes the defaults and the trees' nodes.
 //
-//   4 bytes   "QTR1" or "QTR2"
+//   4 bytes   "QTR1", "QTR2" or "QTR3"
 //   16 bytes  the grace periods for blocks and for files, in microseconds
 //   16 bytes  the offsets of the roots of the users' tree and the groups', or 0 if a tree is empty
-//   any size  only in QTR2, the users' default and then the groups'
+//   8 bytes   only in QTR3, the books' generation, which each handover advances
+//   any size  only in QTR2 and QTR3, the users' default and then the groups'
 //   any size  the users' nodes, and then the groups'
 //   4 bytes   the CRC-32 of all that comes before
 //
-// Books are QTR2 exactly when they have a default or a mark. So each set of books has one form, and
-// a program that only knows QTR1 refuses those that it would misread.
+// Books are QTR3 exactly when their generation isn't 0. Otherwise they're QTR2 exactly when they
+// have a default or a mark. So each set of books has one form, and an older program refuses those
+// that it would misread.
 import crc
 import ./account { Account, Defaults, Grace, Owner }
 import ./digits { digit_count }
@@ -17,6 +19,7 @@ import ./nodes { Record }
 
 const magic_1 = "QTR1"
 const magic_2 = "QTR2"
+const magic_3 = "QTR3"
 const block_grace_at = 4
 const file_grace_at = 12
 const user_root_at = 20
@@ -39,14 +42,27 @@ pub Damaged is Shown {
 }
 
 // Each list of records has to be in order of id.
-pub fn write(grace: Grace, defaults: Defaults, users: [Record], groups: [Record]) -> List<u8> {
-  is_version_2 = defaults != Defaults {} or has_marks(users) or has_marks(groups)
-  magic = if is_version_2 { magic_2 } else { magic_1 }
+pub fn write(
+  grace: Grace,
+  defaults: Defaults,
+  generation: u64,
+  users: [Record],
+  groups: [Record],
+) -> List<u8> {
+  magic = if generation != 0 {
+    magic_3
+  } else if defaults != Defaults {} or has_marks(users) or has_marks(groups) {
+    magic_2
+  } else {
+    magic_1
+  }
+
   var out = List.filled(fixed_header_size, u8(0))
   out[..magic.size].copy_from(magic)
   out.store_le64(block_grace_at, u64(grace.blocks.micros()))
   out.store_le64(file_grace_at, u64(grace.files.micros()))
-  if is_version_2 {
+  if magic == magic_3 { out.put_le64(generation) }
+  if magic != magic_1 {
     nodes.write_default(defaults.users, edit out)
     nodes.write_default(defaults.groups, edit out)
   }
@@ -69,6 +85,7 @@ pub type Image {
   body: [u8],
   pub readonly grace: Grace,
   pub readonly defaults: Defaults,
+  pub readonly generation: u64,
   header_size: Size,
   user_root: Size,
   group_root: Size,
@@ -77,7 +94,7 @@ pub type Image {
 pub fn Image.open(bytes: [u8]) -> Image fails Damaged {
   claim never panics
 
-  if not (bytes.starts_with(magic_1) or bytes.starts_with(magic_2)) { fail :not_a_ledger }
+  if not [magic_1, magic_2, magic_3].any(magic => bytes.starts_with(magic)) { fail :not_a_ledger }
   if bytes.size < fixed_header_size + checksum_size { fail :bad_checksum }
   body = bytes[..bytes.size - checksum_size]
   if crc.crc32(0, body) != bytes.load_le32(body.size) { fail :bad_checksum }
@@ -85,8 +102,13 @@ pub fn Image.open(bytes: [u8]) -> Image fails Damaged {
 }
 
 fn read_header(body: [u8]) -> Image? {
-  var at: Int = fixed_header_size, defaults = Defaults {}
-  if body.starts_with(magic_2) {
+  var at: Int = fixed_header_size, defaults = Defaults {}, generation = u64(0)
+  if body.starts_with(magic_3) {
+    generation = try body.le64(at)
+    at += 8
+  }
+
+  if not body.starts_with(magic_1) {
     defaults.users = try nodes.read_default(body, edit at)
     defaults.groups = try nodes.read_default(body, edit at)
   }
@@ -98,6 +120,7 @@ fn read_header(body: [u8]) -> Image? {
       files: try read_period(body, file_grace_at),
     },
     defaults,
+    generation,
     header_size: try Size.of(at),
     user_root: try Size.of(try body.le64(user_root_at)),
     group_root: try Size.of(try body.le64(group_root_at)),

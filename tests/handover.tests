@@ -119,14 +119,19 @@ test "a group with the leaver's number is left as it is" {
   expect listed(Ledger.load(fs.ledger.save())) == [:user(60), :user(70), :group(50)]
 }
 
-test "a handover to oneself, or from a stranger, changes nothing" {
+test "a handover to oneself changes nothing, and one from a stranger changes no account" {
   var fs = FileSystem(1000)
   fs.set_limits(:user(9), on_blocks(Limit { hard: 40 }), day(0))
   file = make_file(edit fs, user(9), 3)
   before = fs.ledger.save()
 
-  expect fs.hand_over(each(9, 12), 9, day(0)).is_empty()
+  expect fs.hand_over(9, 9, day(0)).is_empty()
   expect fs.ledger.save() == before and fs.stat(file)?.owners == user(9)
+
+  earlier = Ledger.load(before)
+  expect fs.hand_over(12, 9, day(0)).is_empty()
+  expect fs.ledger.accounts() == earlier.accounts() and fs.stat(file)?.owners == user(9)
+  expect fs.ledger.defaults == earlier.defaults and fs.ledger.grace == earlier.grace
 }
 
 test "a file with holes moves just the blocks that it holds" {

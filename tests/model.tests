@@ -444,7 +444,7 @@ test "it agrees with defaults and marks too" (seed: u64) {
 }
 
 test "a long history agrees too, and meets every kind of refusal" {
-  outcomes = run_history(1, 3500, uses_defaults: each(false, true))
+  outcomes = run_history(1, 6000, uses_defaults: each(false, true))
   expect outcomes.has(:problem(:disk_full)) and outcomes.has(:problem(:file_too_large))
   for (owner, resource) in all_meters() {
     expect outcomes.has(:refused(Refused { owner, resource, reason: :hard_limit }))

@@ -3,6 +3,7 @@ import quota {
   Account, Grace, GracePeriod, Image, Ledger, Limit, Limits, Owner, OwnerKind, Owners, Usage,
 }
 import random
+import quota/filesystem { FileSystem }
 
 const start = Moment.epoch()
 const longest = Duration.from_seconds(Int.max_value())
@@ -32,6 +33,18 @@ fn sample_with_defaults() -> Ledger {
   ledger.set_default(:groups, Limits { files: Limit { soft: 1 } }, start)
   for owner in [Owner.user(0), :user(1000), :group(7)] { ledger.set_exempt(owner, true, start) }
   ledger
+}
+
+// The sample's limits, defaults and marks on a file system that has had a handover.
+fn sample_after_handover() -> Ledger {
+  var fs = FileSystem(0)
+  for user in [u32(0), 1000, 1001] {
+    _ = fs.create(Owners { user, group: user % 2 }, start) catch _ { panic("it has no limits yet") }
+  }
+
+  _ = fs.restore(sample_with_defaults(), start)
+  _ = fs.hand_over(1001, 0xffff_ffff, start) catch _ { panic("users have no default for files") }
+  fs.ledger
 }
 
 fn sealed(body: [u8]) -> List<u8> { concat([body, crc.crc32(0, body).le_bytes()]) }
@@ -71,6 +84,51 @@ test "the format with a default and a mark, worked by hand" {
   body.extend([0b100, 0x15, 0, 0, 0, 5, 6, 1])
   body.extend([0x40, 9, 0, 0, 0, 5, 1])  // Group 9 is at 52.
   expect ledger.save() == sealed(body)
+}
+
+// Books in which user 3 is exempt, and there's nothing else.
+fn of_generation(generation: u64) -> List<u8> {
+  var body = copy "QTR3".bytes
+  for number in [3, 4, 48, 0, generation] { body.put_le64(number) }
+  body.extend([0, 0, 0, 0])              // The defaults are at 44.
+  body.extend([0x40, 3, 0, 0, 0, 0, 0])  // User 3 is at 48.
+  sealed(body)
+}
+
+test "the format after handovers, worked by hand" {
+  var fs = FileSystem(0, grace: Grace { blocks: 3us, files: 4us })
+  fs.set_exempt(:user(3), true, start)
+  for generation in 1..=2 {
+    _ = fs.hand_over(1, 2, start)
+    expect fs.ledger.save() == of_generation(u64(generation))
+  }
+
+  expect_reads_back(each(fs.ledger, sample_after_handover()))
+}
+
+test "with no handover of its own, a file system saves just the books that it was restored from" {
+  var fs = FileSystem(0)
+  for saved in [of_generation(5), of_generation(2), Ledger().save()] {
+    _ = fs.restore(Ledger.load(saved), start)
+    expect fs.ledger.save() == saved
+  }
+}
+
+test "a handover outlasts books of any generation, even after older ones were restored" {
+  saved = of_generation(each<u64>(1, 1 << 56, u64.max_value() - 1, u64.max_value()))
+  var fs = FileSystem(0)
+  _ = fs.restore(Ledger.load(saved), start)
+  _ = fs.restore(Ledger(), start)
+  _ = fs.hand_over(3, 4, start)
+  expect_reads_back(fs.ledger)
+
+  _ = fs.restore(Ledger.load(saved), start)
+  expect not fs.ledger.account(:user(3)).is_exempt
+}
+
+test "a generation that's 0 or is cut short is refused" {
+  expect Ledger.load(of_generation(0)) fails :malformed
+  expect Image.open(sealed(of_generation(1)[..each(36..48)])) fails :malformed
 }
 
 fn expect_reads_back(ledger: Ledger) {
@@ -187,7 +245,7 @@ test "a thousand users with limits take under 24 bytes each" {
 }
 
 test "a file that's cut short, or has any one bit flipped, is refused" {
-  saved = each(sample(), sample_with_defaults()).save()
+  saved = each(sample(), sample_with_defaults(), sample_after_handover()).save()
   expect Ledger.load(saved) succeeds
   for size in 0..4 { expect Ledger.load(saved[..size]) fails :not_a_ledger }
   for size in 4..saved.size { expect Ledger.load(saved[..size]) fails :bad_checksum }
@@ -297,7 +355,7 @@ test "a lookup doesn't follow a link around in a circle, or out of the tree" {
 }
 
 test "whatever byte is forged, a file that loads is also read the same way in place" (byte: u8) {
-  saved = each(sample(), sample_with_defaults()).save()
+  saved = each(sample(), sample_with_defaults(), sample_after_handover()).save()
   for at in 0..saved.size - 4 {
     var body = copy saved[..saved.size - 4]
     body[at] = byte
