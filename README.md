@@ -75,7 +75,8 @@ A lookup passes at most eight branches, however many owners there are. With a mi
 is much the same, but it waits for memory. Adding an owner takes amortized constant time. Setting
 a default visits each user or each group that has a record, at about 25 ns each. These figures are
 from bench/main.stet, built with `stet build bench/main.stet`. A handover takes time in proportion
-to the number of files on the disk.
+to the number of files on the disk. A file system keeps each leaver's number in memory, and a restore
+visits them all.
 
 | Users | `check` | `charge` | `transfer` | On disk, for each user with block limits |
 |-|-|-|-|-|
@@ -118,7 +119,7 @@ default's. Blocks and files each have their own limits and deadline, which stop 
   files doesn't change them, except that a handover takes off the leaver's limits and mark.
 - `restore` replaces all of those with the ones in the ledger that you pass. Anyone who has a
   deadline in that ledger gets it back, if they're still over its soft limit. The exception is a user
-  number that was handed over since.
+  number that was handed over since, as below.
 
 **Defaults and exempt marks**
 - An owner follows the default for blocks if they have no limit of their own on blocks and aren't
@@ -152,8 +153,13 @@ default's. Blocks and files each have their own limits and deadline, which stop 
 - The successor gains exactly the leaver's usage, and keeps their own limits, mark and any running
   deadline. They don't grow past a hard limit or after their deadline. No other account changes, and
   nor does a default or a grace period.
-- It changes no byte on the disk, no file's id, group, size or pointers, and no file that wasn't the
-  leaver's.
+- Restoring a ledger that the file system held or was restored from before a handover leaves that
+  user number with the own limits and mark that it had when the restore began. A deadline is then the
+  one that was running for it, or else a whole grace period away. A ledger that the file system held
+  after the number's last handover is restored in full, unless forged books have used up the count of
+  handovers. That saving and loading keep that count is only tested.
+- A handover changes no byte on the disk, no file's id, group, size or pointers, and no file that
+  wasn't the leaver's.
 
 **Work**
 - A check looks up at most two accounts, and follows at most sixteen links of the tree. It ends,
@@ -176,9 +182,9 @@ storage/paths.stet.
 - test/constant_work.stet checks that calls take about as long with 100,000 owners and files as with
   100, with and without a default. That the tree keeps no needless branches is tested too.
   test/large.stet fills a disk with the files of 200,000 users, and puts them all over a default. It
-  also hands over 200,000 files in one call.
-- That saved books read back with their defaults and marks, that books from before there were defaults
-  still load, that a lookup on disk finds the same account, and that a flipped bit or a cut is refused,
-  is only tested. `Ledger.load` checks on every call that what it read would be saved as the very same
-  bytes. That no bytes make it panic is only tested.
+  also hands over 200,000 files in one call, and restores books from before 200,000 handovers.
+- That saved books read back with their defaults and marks, that books in the older forms still load,
+  that a lookup on disk finds the same account, and that a flipped bit or a cut is refused, is only
+  tested. `Ledger.load` checks on every call that what it read would be saved as the very same bytes.
+  That no bytes make it panic is only tested.
 - That the disk has a free block is checked at each allocation.

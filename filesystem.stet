@@ -60,6 +60,16 @@ pub type FileSystem {
   claim @device.free_count + @files.values().sum(file => file.blocks) == @block_count
   claim every id, _ in @files { Int(id) < @next_id }
   claim every pub method { @next_id >= old @next_id }
+  // It knows the books that it holds, and never forgets any books or any handover.
+  claim @ledger.generation <= @newest_generation
+  claim every _, last_before in @leavers { last_before <= @newest_generation }
+  claim every pub method { @newest_generation >= old @newest_generation }
+  claim every pub method except [hand_over] { identical(@leavers, old @leavers) }
+  // The books that it holds are from after all of its handovers, unless it's run out of
+  // generations.
+  claim every _, last_before in @leavers {
+    last_before < @ledger.generation or last_before == u64.max_value()
+  }
 
 pub fn FileSystem.new(
   block_count: u32,
@@ -69,6 +79,7 @@ pub fn FileSystem.new(
   claim result.ledger.grace == grace and result.free_blocks() == block_count
   claim result.ledger.defaults == Defaults {}
   claim every owner: Owner { result.ledger.account(owner).is_blank() }
+  claim result.leavers.is_empty() and result.newest_generation == 0
 
   FileSystem {
     device: Disk(block_count, block_size),
@@ -280,6 +291,12 @@ pub fn FileSystem.hand_over(edit self, leaver: u32, successor: u32, now: Moment)
       and are_passed_on(@files, old @files, leaver, successor)
   }
 
+  // It outlasts all books that were held here before it, and so does each earlier handover.
+  claim if succeeds and leaver != successor { @leavers.get(leaver) == old @newest_generation }
+  claim every other: u32 {
+    other == leaver or @leavers.get(other) == (old @leavers).get(other)
+  }
+
   // Nobody else's account changes, and the successor is held to their limits.
   claim @ledger.grace == old @ledger.grace and @ledger.defaults == old @ledger.defaults
   claim every owner: Owner {
@@ -365,18 +382,40 @@ pub fn FileSystem.audit(self) -> List<Mismatch> {
 // mark and deadlines that it has now, since the saved ones are the leaver's.
 pub fn FileSystem.restore(edit self, take ledger: Ledger, now: Moment) -> List<Mismatch> {
   claim @ledger.grace == ledger.grace and @ledger.defaults == ledger.defaults
+  claim @newest_generation == max(old @newest_generation, ledger.generation)
   claim every owner: Owner {
-    (old self).is_handed_over_since(owner, ledger)
-      or (@ledger.account(owner).has_terms_of(ledger.account(owner))
-        and @ledger.account(owner).keeps_time(ledger.account(owner), ledger.grace, now))
+    if (old self).is_handed_over_since(owner, ledger) {
+      @ledger.account(owner).keeps_its_own((old @ledger).account(owner), ledger.grace, now)
+    } else {
+      @ledger.account(owner).has_terms_of(ledger.account(owner))
+        and @ledger.account(owner).keeps_time(ledger.account(owner), ledger.grace, now)
+    }
   }
 
+  spec books = ledger
   count = @recount()
   generation = ledger.generation
   live = replace(edit @ledger, ledger)
   corrections = @ledger.repair(count, now)
   @newest_generation = max(@newest_generation, generation)
+  spec repaired = @ledger
   for leaver, last_before in @leavers {
+    invariant @ledger.grace == repaired.grace and @ledger.defaults == repaired.defaults
+    invariant generation <= @ledger.generation <= @newest_generation
+    invariant every user, last in @leavers {
+      _rest.has(user) or last < @ledger.generation or last == u64.max_value()
+    }
+
+    invariant every owner: Owner {
+      if (old self).is_handed_over_since(owner, books)
+          and owner is :user(user)
+          and not _rest.has(user) {
+        @ledger.account(owner).keeps_its_own(live.account(owner), repaired.grace, now)
+      } else {
+        @ledger.account(owner) == repaired.account(owner)
+      }
+    }
+
     if generation <= last_before {
       @ledger.carry_over(:user(leaver), live, now)
       @ledger.generation = @newest_generation  // The books no longer lack that handover.

@@ -113,6 +113,11 @@ pub fn Ledger.set_exempt(edit self, owner: Owner, is_exempt: Bool, now: Moment) 
 
 // Takes over an owner's account from other books, and holds it to these books' default.
 internal fn Ledger.carry_over(edit self, owner: Owner, from: Ledger, now: Moment) {
+  claim @account(owner).keeps_its_own(from.account(owner), @grace, now)
+  claim every other: Owner {
+    other == owner or @account(other) == (old self).account(other)
+  }
+
   kept = from.account(owner)
   default = @defaults.of(owner.kind())
   @store(owner, kept.with_terms(kept.own_limits(), kept.is_exempt, default, @grace, now))

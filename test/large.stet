@@ -46,6 +46,19 @@ fn hand_over_many_files() {
   confirm(fs.audit().is_empty(), "a recount of the handover agrees")
 }
 
+// Each user is exempt in the saved books, and every other one then leaves.
+fn restore_after_many_handovers() {
+  var fs = FileSystem(0)
+  for user in 0..2 * user_count { fs.set_exempt(:user(u32(user)), true, now) }
+  saved = fs.ledger.save()
+  for user in 0..2 * user_count by 2 { _ = fs.hand_over(u32(user), u32(user + 1), now) }
+  after = fs.ledger.save()
+  confirm(fs.ledger.accounts().size == user_count, "the leavers have lost their marks")
+
+  _ = fs.restore(Ledger.load(saved), now)
+  confirm(fs.ledger.save() == after, "every handover outlasts the restore")
+}
+
 fn running_clocks(ledger: Ledger) -> Size {
   ledger.accounts().count(((_, account)) => account.blocks.deadline is not none)
 }
@@ -69,6 +82,7 @@ fn start_every_clock(edit fs: FileSystem) {
 fn main() {
   write_many_blocks_at_once()
   hand_over_many_files()
+  restore_after_many_handovers()
 
   var fs = FileSystem(large_blocks + user_count)
   large = fs.create(Owners { user: 0, group: 0 }, now)
