@@ -126,6 +126,26 @@ test "a removed file's id doesn't reach the file that replaces it" {
   expect fs.remove(removed) fails Problem.no_such_file
 }
 
+test "an id from another file system doesn't reach this one's file" {
+  owners = Owners { user: 1, group: 100 }
+  var first = FileSystem(1000), second = FileSystem(1000)
+  foreign = first.create(owners, start)
+  own = second.create(owners, start)
+  first.write(foreign, 0, "mine", start)
+  second.write(own, 0, "mine", start)
+  saved = (first.ledger.save(), second.ledger.save())
+
+  expect second.stat(foreign) is none
+  expect second.contents(foreign) fails Problem.no_such_file
+  expect second.write(foreign, 0, "ours", start) fails Problem.no_such_file
+  expect second.truncate(foreign, 0) fails Problem.no_such_file
+  expect second.change_owners(foreign, ann, start) fails Problem.no_such_file
+  expect second.remove(foreign) fails Problem.no_such_file
+
+  expect first.contents(foreign) == "mine".bytes and second.contents(own) == "mine".bytes
+  expect (first.ledger.save(), second.ledger.save()) == saved
+}
+
 test "a file's pointer blocks go with it to its new owners, or it stays where it is" {
   bo = Owners { user: 1001, group: 200 }
   var fs = FileSystem(100)
