@@ -18,6 +18,8 @@ None.
    new user would, with no files. They never get the leaver's limits, mark or deadline, even when I
    restore that file system's earlier books.
 9. A handover changes no file's group or bytes, and no file that wasn't the leaver's.
+10. A file's id never reaches a file on a separately made file system, except by a chance that's too
+    small to meet in practice.
 
 ## Other rules
 - There's one default for users and one for groups, with no limits at first. It's each owner's

@@ -8,7 +8,9 @@ by the hexadecimal digits of each id.
 - `quota/filesystem` is a small simulated file system that uses it. Its files can have holes, and
   they have direct blocks and three levels of pointer blocks, as in ext2.
 
-Add it to a program with `stet add PATH_TO_THIS_FOLDER local/quota`.
+Add it to a program with `stet add PATH_TO_THIS_FOLDER local/quota`. To make a `FileSystem`, also
+put `may use Random` below the package's entry in your package.stet. The ledger by itself needs no
+grant.
 
 ```stet
 import local/quota { Limit, Limits, Owners }
@@ -34,7 +36,8 @@ demo/main.stet tells a longer story. Run it with `stet run demo/main.stet`.
 
 ## The calls
 A call that fails changes nothing. The package reads no clock and no files: pass it the time, and
-write the bytes from `save` atomically, as `io.save` does.
+write the bytes from `save` atomically, as `io.save` does. Making a `FileSystem` draws one random
+number, and nothing else does.
 
 | `Ledger` | What it does |
 |-|-|
@@ -59,6 +62,17 @@ write the bytes from `save` atomically, as `io.save` does.
 | `restore(ledger, now)` | Switches to saved books, with their limits, defaults, marks, deadlines and grace periods, and corrects their usage by a recount. It doesn't undo a handover. |
 
 NOTES.md has the finer rules.
+
+### File ids and copies
+Every call treats an id from a separately made file system as it does a removed file's: `stat` returns
+none, and the rest fail with "there's no such file". Each file system counts its ids from one of 2^62
+random starting points, so a foreign id has less than one chance in 10^12 of reaching any of a million
+files. Ids differ from run to run, and aren't secrets.
+
+A copy of a file system, such as `var b = a` makes, isn't separately made. An id from before the copy
+works on both, and reaches each one's own version of the file. The two then give out the same ids, so
+**one's later id can reach a different file on the other.** Use those only where they came from. Each
+remembers the handovers from before the copy, and after that only its own.
 
 ### Handovers and restores
 A handover outlasts a restore on the file system where it was done. With books from before the
@@ -179,6 +193,8 @@ storage/paths.stet.
   tests/sparse.tests compares a file's bytes and blocks at every block size.
 - The reason that a failure gives is only tested, except for `charge` and `check`. So are the order of
   `accounts`, and the corrections that `restore` returns.
+- That an id doesn't reach another file system's file is only tested, since it rests on chance.
+  tests/ids.tests tries every id on several file systems, as their files come and go.
 - test/constant_work.stet checks that calls take about as long with 100,000 owners and files as with
   100, with and without a default. That the tree keeps no needless branches is tested too.
   test/large.stet fills a disk with the files of 200,000 users, and puts them all over a default. It

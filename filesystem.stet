@@ -4,6 +4,7 @@
 
 pub module
 
+import clock { random_id }
 import ./quota {
   Account, Defaults, Grace, Ledger, Limits, Mismatch, NotCharged, Owner, OwnerKind, Owners, Refused,
   Tally, Usage,
@@ -13,9 +14,12 @@ import ./storage/disk { Disk }
 
 pub type BlockSize = disk.BlockSize
 
-// A removed file's id never refers to another file. Use an id only with the file system it came
-// from.
+// A removed file's id never refers to another file. Each file system counts its ids from a random
+// number, so one from a separately made file system finds no file, except by a remote chance.
 pub type FileId = distinct Int
+
+// This leaves the upper half of the positive Ints for counting on from the first id.
+const first_id_choices = 1 << 62
 
 pub type File {
   pub readonly owners: Owners,
@@ -40,7 +44,7 @@ Problem is Shown {
 pub type FileSystem {
   device: Disk,
   files: Map<FileId, File>,
-  next_id: Size,
+  next_id: Int,
   pub readonly ledger: Ledger,
   // No books that it has held were of a later generation than this.
   newest_generation: u64,
@@ -71,11 +75,12 @@ pub type FileSystem {
     last_before < @ledger.generation or last_before == u64.max_value()
   }
 
+// Makes an empty file system. This is the only call that draws a random number.
 pub fn FileSystem.new(
   block_count: u32,
   block_size: BlockSize = 1024,
   grace: Grace = Grace {},
-) -> FileSystem {
+) -> FileSystem uses Random {
   claim result.ledger.grace == grace and result.free_blocks() == block_count
   claim result.ledger.defaults == Defaults {}
   claim every owner: Owner { result.ledger.account(owner).is_blank() }
@@ -84,7 +89,7 @@ pub fn FileSystem.new(
   FileSystem {
     device: Disk(block_count, block_size),
     files: Map(),
-    next_id: 1,
+    next_id: 1 + random_id(first_id_choices),
     ledger: Ledger(grace),
     newest_generation: 0,
     leavers: Map(),
