@@ -63,6 +63,17 @@ number, and nothing else does.
 
 NOTES.md has the finer rules.
 
+### Restarting
+Only the books are saved, so **put the files back first, and restore the books last.**
+1. Make a new `FileSystem`, and set no limits or defaults on it.
+2. Create and write every file again, with its owners. Each gets a new id.
+3. Call `fs.restore(Ledger.load(saved), now)`, and only then let users in. It returns no corrections if
+   the files agree with the books.
+
+The other order loses every running deadline. A restore on an empty disk finds nobody over a soft
+limit, so it clears them all, and putting the files back then gives a whole new grace period, even to
+someone whose grace had run out. It also refuses files whose owner was already over a hard limit.
+
 ### File ids and copies
 Every call treats an id from a separately made file system as it does a removed file's: `stat` returns
 none, and the rest fail with "there's no such file". Each file system counts its ids from one of 2^62

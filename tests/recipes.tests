@@ -1,0 +1,40 @@
+// What README.md tells an administrator to do, and what it warns of.
+import quota { Ledger, Limit, Limits, Owners, Refused }
+import quota/filesystem { FileId, FileSystem }
+
+const soft_10 = Limits { blocks: Limit { soft: 10 } }
+
+fn day(number: Int) -> Moment { Moment.epoch() + number * 24h }
+fn deadline(fs: FileSystem) -> Moment? { fs.ledger.account(:user(1)).blocks.deadline }
+
+fn write_12_kib(edit fs: FileSystem, now: Moment) -> FileId {
+  id = fs.create(Owners { user: 1, group: 100 }, now)
+  fs.write(id, 0, List.filled(12 * 1024, u8('x')), now)
+  id
+}
+
+fn books_from_day_0() -> List<u8> {
+  var fs = FileSystem(1000)
+  fs.set_default(:users, soft_10, day(0))
+  _ = write_12_kib(edit fs, day(0))
+  fs.ledger.save()
+}
+
+test "a restart keeps a deadline if the files go back before the books" {
+  var fs = FileSystem(1000)
+  file = write_12_kib(edit fs, day(9))
+  expect fs.restore(Ledger.load(books_from_day_0()), day(9)).is_empty()
+  expect deadline(fs) == day(7)
+  expect fs.write(file, 12 * 1024, "x", day(9)) fails Refused {
+    owner: :user(1),
+    resource: :blocks,
+    reason: :grace_expired,
+  }
+}
+
+test "a restart in the other order gives fresh grace" {
+  var fs = FileSystem(1000)
+  _ = fs.restore(Ledger.load(books_from_day_0()), day(9))
+  _ = write_12_kib(edit fs, day(9))
+  expect deadline(fs) == day(16)
+}
