@@ -32,8 +32,7 @@ None.
 - Blocks and files have separate clocks, and a clock stops only the growth of what it counts.
 - Using exactly as much as a limit says is within it. Grace has run out at the deadline itself, so
   with a grace period of 0 a soft limit can't be passed.
-- Nobody is exempt at first, not even user 0, and the package doesn't ask who may set limits, defaults
-  or marks, or give files away.
+- Nobody is exempt at first, not even user 0.
 - Limits and defaults can be set below an owner's usage, and a soft limit can be above the hard one.
 - New limits, a new default and a change of mark all act at once. Whoever is then over the soft limit
   gets one grace period from that moment, unless their clock is running already. None of these moves a
@@ -70,5 +69,4 @@ None.
   keep it on a file system that's restored from them.
 - Books count up to 2^64 - 1 handovers. Only forged ones can reach that, and then every restore treats
   its books as earlier than each further handover.
-- The checksum catches damage, and not forgery. Nothing shows who wrote the books.
-- Only the books are saved. The simulated disk and its files live in memory.
+- The simulated disk and its files live in memory.

@@ -63,6 +63,19 @@ number, and nothing else does.
 
 NOTES.md has the finer rules.
 
+### What to keep from ordinary users
+The package doesn't ask who's calling, so your program has to keep these for administrators.
+- **Giving files away,** by `change_owners`, `hand_over` or `transfer`, or by creating a file under
+  someone else's number. Each unused number has an allowance of its own, so a user who can give files
+  to those can fill the disk, whatever their hard limit. They can also use up another user's quota, or
+  get fresh grace by giving a file away and taking it back.
+- **Setting policy,** by `set_limits`, `set_default`, `set_exempt` or `set_grace`. Whoever can do that
+  can lift their own limits. So can whoever chooses the books for a `restore`, or the tally for a
+  `repair`.
+- **Writing the saved books.** The checksum catches damage, and not forgery. Anyone who can edit the
+  file can make themselves exempt and recompute the checksum, and it then loads and restores with no
+  warning.
+
 ### Restarting
 Only the books are saved, so **put the files back first, and restore the books last.**
 1. Make a new `FileSystem`, and set no limits or defaults on it.
