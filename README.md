@@ -50,7 +50,7 @@ number, and nothing else does.
 | `account(owner)`, `accounts()` | Report usage, deadlines and the limits in force, with `blocks_from_default`, `files_from_default` and `is_exempt`. To change one of an owner's limits, start from the account's `own_limits()`, since its `limits()` include the default's. |
 | `audit(tally)`, `repair(tally, now)` | Compare the books with a `Tally` of every file, or correct them. |
 | `save()`, `Ledger.load(bytes)` | Write and read the tree's on-disk form, which books/image.stet describes. |
-| `Image.open(bytes).account(owner)` | Finds one account on disk. Opening checks the checksum, and then each lookup reads at most nine nodes. Unlike `load`, it doesn't check the whole tree, so a malformed one with a right checksum can give a wrong account. |
+| `Image.open(bytes)`, and then `image.account(owner)` | Find accounts on disk, as below. Unlike `load`, a lookup doesn't check the whole tree, so a malformed one with a right checksum can give a wrong account. |
 
 | `FileSystem` | What it does |
 |-|-|
@@ -62,6 +62,21 @@ number, and nothing else does.
 | `restore(ledger, now)` | Switches to saved books, with their limits, defaults, marks, deadlines and grace periods, and corrects their usage by a recount. It doesn't undo a handover. |
 
 NOTES.md has the finer rules.
+
+### Looking up accounts on disk
+Open the books once, and keep the image for all of your lookups. Opening checks the checksum of the
+whole file, which takes about 0.4 ms with a million users. A lookup then reads at most nine nodes.
+
+```stet
+import local/quota { Image }
+
+fn print_usage(saved: [u8], users: [u32]) {
+  image = Image.open(saved)
+  for user in users {
+    Console.print("user {user}: {image.account(:user(user)).blocks.used} blocks")
+  }
+}
+```
 
 ### What to keep from ordinary users
 The package doesn't ask who's calling, so your program has to keep these for administrators.

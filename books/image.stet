@@ -91,6 +91,7 @@ pub type Image {
   group_root: Size,
 }
 
+// This reads every byte, so open the books once for any number of lookups.
 pub fn Image.open(bytes: [u8]) -> Image fails Damaged {
   claim never panics
 
