@@ -40,8 +40,6 @@ None.
 - Coming within the soft limit clears the deadline, even if it's by giving a file away for a moment.
   So to give someone fresh grace, raise their soft limit to their usage and put it back. Setting their
   limits to none may not do it, since that puts them on the default.
-- A deadline is compared with the time that the caller passes, so a clock that's set back gives more
-  time.
 - Receiving a file is growth, and can be refused or start a clock. An owner who stays the same isn't
   checked.
 - A handover is judged as one gift of all the leaver's files, by the limits of the user who takes over.

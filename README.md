@@ -56,7 +56,7 @@ number, and nothing else does.
 |-|-|
 | `create`, `write`, `read`, `truncate`, `remove`, `stat` | Work on files, which have ids and no names. |
 | `change_owners(id, owners, now)` | Gives a file away, with its whole charge. |
-| `hand_over(leaver, successor, now)` | Gives all of one user's files to another, and returns their ids in order of creation. The leaver's own limits and mark go, so their number is free for a new user. It fails with `Refused` if the successor has no room for all of the files. Save the books afterward, as below. |
+| `hand_over(leaver, successor, now)` | Gives all of one user's files to another, and returns their ids in order of creation. The leaver's own limits and mark go, so their number is free for a new user. If the successor has no room for all of the files, it's refused whole, and the leaver keeps their files, limits and mark. Save the books afterward, as below. |
 | `set_limits`, `set_default`, `set_exempt`, `set_grace`, `ledger` | Set the policy, and read the books. |
 | `audit()` | Recounts from the pointers on the disk, and lists any disagreements. |
 | `restore(ledger, now)` | Switches to saved books, with their limits, defaults, marks, deadlines and grace periods, and corrects their usage by a recount. It doesn't undo a handover. |
@@ -101,6 +101,23 @@ Only the books are saved, so **put the files back first, and restore the books l
 The other order loses every running deadline. A restore on an empty disk finds nobody over a soft
 limit, so it clears them all, and putting the files back then gives a whole new grace period, even to
 someone whose grace had run out. It also refuses files whose owner was already over a hard limit.
+
+### A wrong clock
+The time that you pass is trusted, whether it's behind or ahead, so don't let users choose it. A clock
+that's set back reopens grace that had run out. A deadline that a wrong clock set is too early or too
+late, and stays so once the clock is right. To put it right, raise the owner's soft limit to their
+usage, which clears the deadline, and then put their own limits back:
+
+```stet
+account = fs.ledger.account(owner)
+var raised = account.own_limits()
+raised.blocks.soft = account.blocks.used  // Or the same with `files`
+fs.set_limits(owner, raised, now)
+fs.set_limits(owner, account.own_limits(), now)
+```
+They then have one grace period from `now`, and still follow the default if they did. To give them no
+extra time, pass the moment when they really went over. Save the books afterward, since earlier ones
+have the wrong deadline.
 
 ### File ids and copies
 Every call treats an id from a separately made file system as it does a removed file's: `stat` returns

@@ -1,4 +1,5 @@
 # Reviews
+The owner has settled every question below. README.md and NOTES.md say what holds today.
 
 ## 2027-01-07, at 4e9b9d6
 **No bug found.** All of this was tried from a separate program that added the package with `stet add`.

@@ -38,3 +38,26 @@ test "a restart in the other order gives fresh grace" {
   _ = write_12_kib(edit fs, day(9))
   expect deadline(fs) == day(16)
 }
+
+test "a deadline from a wrong clock stays, until the soft limit is raised and put back" {
+  wrong = each(day(3650), day(-3650))
+  var fs = FileSystem(1000)
+  if each(true, false) {
+    fs.set_default(:users, soft_10, day(0))
+  } else {
+    fs.set_limits(:user(1), soft_10, day(0))
+  }
+
+  _ = write_12_kib(edit fs, wrong)
+  account = fs.ledger.account(:user(1))
+  fs.set_limits(:user(1), account.own_limits(), day(1))
+  expect deadline(fs) == wrong + 7 * 24h
+
+  var raised = account.own_limits()
+  raised.blocks.soft = account.blocks.used
+  fs.set_limits(:user(1), raised, day(1))
+  fs.set_limits(:user(1), account.own_limits(), day(1))
+  expect deadline(fs) == day(8)
+  expect fs.ledger.account(:user(1)).own_limits() == account.own_limits()
+  expect fs.ledger.account(:user(1)).limits() == soft_10
+}
