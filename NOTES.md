@@ -62,9 +62,10 @@ None.
 - An owner is listed, and has a record, exactly when they have usage, limits of their own or the mark.
 - The tree is saved whole, and never updated in place. A lookup on disk doesn't check the whole tree.
 - Books from before there were defaults still load and can be looked up, with no defaults and no
-  marks. Books that have neither are still saved in that form, and the older program refuses the rest.
-- Books take a third form, which older programs refuse, once their file system has had a handover. They
-  keep it on a file system that's restored from them.
+  marks. Until there's been a handover, books that have neither are still saved in that form, and the
+  older program refuses the rest.
+- Books take a third form, which older programs refuse, once their file system has had a handover.
+  They keep it on a file system that's restored from them.
 - Books count up to 2^64 - 1 handovers. Only forged ones can reach that, and then every restore treats
   its books as earlier than each further handover.
 - The simulated disk and its files live in memory.
