@@ -5,8 +5,9 @@ Default limits bind everyone who has none of their own. The totals are kept in a
 by the hexadecimal digits of each id.
 
 - `quota` is the ledger, which any file system can use.
-- `quota/filesystem` is a small simulated file system that uses it. Its files can have holes, and
-  they have direct blocks and three levels of pointer blocks, as in ext2.
+- `quota/filesystem` is a small simulated file system that uses it. Its disk and its files live in
+  memory. Files can have holes, and they have direct blocks and three levels of pointer blocks, as in
+  ext2.
 
 Add it to a program with `stet add PATH_TO_THIS_FOLDER local/quota`. To make a `FileSystem`, also
 put `may use Random` below the package's entry in your package.stet. The ledger by itself needs no
@@ -55,7 +56,7 @@ number, and nothing else does.
 | `FileSystem` | What it does |
 |-|-|
 | `create`, `write`, `read`, `truncate`, `remove`, `stat` | Work on files, which have ids and no names. |
-| `change_owners(id, owners, now)` | Gives a file away, with its whole charge. |
+| `change_owners(id, owners, now)` | Gives a file away, with its whole charge. That's growth for each new owner, so it can be refused or start a clock. An owner who stays the same isn't checked. |
 | `hand_over(leaver, successor, now)` | Gives all of one user's files to another, and returns their ids in order of creation. The leaver's own limits and mark go, so their number is free for a new user. If the successor has no room for all of the files, it's refused whole, and the leaver keeps their files, limits and mark. Save the books afterward, as below. |
 | `set_limits`, `set_default`, `set_exempt`, `set_grace`, `ledger` | Set the policy, and read the books. |
 | `audit()` | Recounts from the pointers on the disk, and lists any disagreements. |
@@ -119,6 +120,9 @@ They then have one grace period from `now`, and still follow the default if they
 extra time, pass the moment when they really went over. Save the books afterward, since earlier ones
 have the wrong deadline.
 
+The same steps give anyone fresh grace. Setting their limits to none may not do it, since that puts
+them on the default.
+
 ### File ids and copies
 Every call treats an id from a separately made file system as it does a removed file's: `stat` returns
 none, and the rest fail with "there's no such file". Each file system counts its ids from one of 2^62
@@ -133,8 +137,10 @@ remembers the handovers from before the copy, and after that only its own.
 ### Handovers and restores
 A handover outlasts a restore on the file system where it was done. With books from before the
 handover, the leaver's number keeps the own limits and mark that it has when the restore begins. It
-keeps any running deadline too, if it's still over the soft limit then in force. Everything else is
-restored, and books from after the handover are restored in full.
+keeps any running deadline too, if it's still over the soft limit then in force. It's held to the
+saved default if it follows the default, and if that newly puts it over a soft limit, it gets one of
+the saved grace periods from the restore. Everything else is restored, and books from after the
+handover are restored in full.
 
 That's promised only for books that this file system saved, or was restored from, before the handover.
 **Save the books after each handover,** since a restart forgets it. On a new file system, earlier books
