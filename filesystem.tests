@@ -1,17 +1,7 @@
 import ./quota { Limit }
+import ./tests/helpers { contents, kib, listed, on_blocks, start, usage }
 
-const start = Moment.epoch()
 const ann = Owners { user: 1000, group: 100 }
-
-fn kib(count: Size) -> List<u8> { List.filled(count * 1024, u8('x')) }
-fn on_blocks(limit: Limit) -> Limits { Limits { blocks: limit } }
-fn FileSystem.usage(self, owner: Owner) -> Usage { @ledger.account(owner).usage() }
-
-fn FileSystem.contents(self, id: FileId) -> List<u8> {
-  var buffer = List.filled(4096, u8('?'))
-  size = @read(id, 0, edit buffer)
-  copy buffer[..size]
-}
 
 test "a pointer block is charged, and counts toward the limit" {
   var fs = FileSystem(100)
@@ -27,9 +17,9 @@ test "a pointer block is charged, and counts toward the limit" {
 
   fs.set_limits(:group(100), on_blocks(Limit { hard: 14 }), start)
   fs.write(file, 0, kib(13), start)
-  expect fs.usage(:user(1000)) == Usage { blocks: 14, files: 1 }
+  expect usage(fs.ledger, :user(1000)) == Usage { blocks: 14, files: 1 }
   fs.truncate(file, 12 * 1024)
-  expect fs.usage(:user(1000)) == Usage { blocks: 12, files: 1 }
+  expect usage(fs.ledger, :user(1000)) == Usage { blocks: 12, files: 1 }
 }
 
 test "once grace has run out, a file can be overwritten, shrunk and removed, but not grown" {
@@ -41,7 +31,7 @@ test "once grace has run out, a file can be overwritten, shrunk and removed, but
   expect fs.write(file, 0, kib(5), start + 1h) succeeds
   expect fs.truncate(file, 3000) succeeds
   expect fs.remove(file) succeeds
-  expect fs.usage(:user(1000)) == Usage {} and fs.free_blocks() == 100
+  expect usage(fs.ledger, :user(1000)) == Usage {} and fs.free_blocks() == 100
 }
 
 test "a limit on files stops new ones" {
@@ -55,7 +45,7 @@ test "a write that the disk can't hold isn't charged" {
   var fs = FileSystem(13)
   file = fs.create(ann, start)
   expect fs.write(file, 0, kib(13), start) fails Problem.disk_full
-  expect fs.usage(:user(1000)) == Usage { files: 1 }
+  expect usage(fs.ledger, :user(1000)) == Usage { files: 1 }
 }
 
 test "holes and bytes that were cut off read as zeros" {
@@ -64,7 +54,7 @@ test "holes and bytes that were cut off read as zeros" {
   fs.write(file, 30, "secret", start)
   fs.truncate(file, 33)
   fs.truncate(file, 50)
-  expect fs.contents(file) == concat([[u8(0); 30], "sec", [u8(0); 17]])
+  expect contents(fs, file) == concat([[u8(0); 30], "sec", [u8(0); 17]])
   expect fs.stat(file)?.blocks == 2
 }
 
@@ -78,7 +68,7 @@ test "a cut in a file with many pointer blocks keeps the earlier bytes, and free
   fs.write(file, 0, bytes, start)
   size = max(kept * 64 - 5, 0)
   fs.truncate(file, size)
-  expect fs.usage(:user(1000)) == Usage { blocks: kept + pointer_blocks, files: 1 }
+  expect usage(fs.ledger, :user(1000)) == Usage { blocks: kept + pointer_blocks, files: 1 }
   expect fs.free_blocks() == 4380 + 291 - kept - pointer_blocks
 
   fs.truncate(file, bytes.size)
@@ -105,7 +95,7 @@ test "the last byte of the largest file takes four blocks" {
   expect fs.write(file, 1 << 56, "ab", start) fails Problem.file_too_large
   expect fs.truncate(file, last + 2) fails Problem.file_too_large
   fs.write(file, last, "a", start)
-  expect fs.usage(:group(100)) == Usage { blocks: 4, files: 1 }
+  expect usage(fs.ledger, :group(100)) == Usage { blocks: 4, files: 1 }
 
   var buffer = [u8('?'); 3]
   expect fs.read(file, last - 1, edit buffer) == 2 and buffer == [0, 'a', '?']
@@ -121,7 +111,7 @@ test "a removed file's id doesn't reach the file that replaces it" {
   _ = fs.create(ann, start)
   expect fs.stat(removed) is none
   expect fs.write(removed, 0, "a", start) fails Problem.no_such_file
-  expect fs.contents(removed) fails Problem.no_such_file
+  expect contents(fs, removed) fails Problem.no_such_file
   expect fs.truncate(removed, 0) fails Problem.no_such_file
   expect fs.remove(removed) fails Problem.no_such_file
 }
@@ -136,13 +126,13 @@ test "an id from another file system doesn't reach this one's file" {
   saved = (first.ledger.save(), second.ledger.save())
 
   expect second.stat(foreign) is none
-  expect second.contents(foreign) fails Problem.no_such_file
+  expect contents(second, foreign) fails Problem.no_such_file
   expect second.write(foreign, 0, "ours", start) fails Problem.no_such_file
   expect second.truncate(foreign, 0) fails Problem.no_such_file
   expect second.change_owners(foreign, ann, start) fails Problem.no_such_file
   expect second.remove(foreign) fails Problem.no_such_file
 
-  expect first.contents(foreign) == "mine".bytes and second.contents(own) == "mine".bytes
+  expect contents(first, foreign) == "mine".bytes and contents(second, own) == "mine".bytes
   expect (first.ledger.save(), second.ledger.save()) == saved
 }
 
@@ -157,8 +147,8 @@ test "a file's pointer blocks go with it to its new owners, or it stays where it
 
   fs.set_limits(:group(200), Limits {}, start)
   fs.change_owners(file, bo, start)
-  expect fs.ledger.accounts().map(((owner, _)) => owner) == [:user(1001), :group(200)]
-  expect fs.usage(:user(1001)) == Usage { blocks: 14, files: 1 } and fs.audit().is_empty()
+  expect listed(fs.ledger) == [:user(1001), :group(200)]
+  expect usage(fs.ledger, :user(1001)) == Usage { blocks: 14, files: 1 } and fs.audit().is_empty()
 
   fs.remove(file)
   expect fs.change_owners(file, ann, start) fails Problem.no_such_file

@@ -1,9 +1,7 @@
-const start = Moment.epoch()
+import ./tests/helpers { blocks, deadline, listed, on_blocks, start, usage }
+
 const ann = Owners { user: 1000, group: 100 }
 const bo = Owners { user: 1001, group: 100 }
-
-fn blocks(count: Size) -> Usage { Usage { blocks: count } }
-fn on_blocks(limit: Limit) -> Limits { Limits { blocks: limit } }
 
 test "a charge goes to both the user and the group" {
   var ledger = Ledger()
@@ -65,9 +63,9 @@ test "a lower soft limit starts the clock, and new settings don't move a running
   ledger.set_limits(:user(1000), on_blocks(Limit { soft: 5 }), start + 1h)
   ledger.set_grace(Grace { blocks: 9h })
   ledger.set_limits(:user(1000), on_blocks(Limit { soft: 8 }), start + 90m)
-  expect ledger.account(:user(1000)).blocks.deadline == start + 2h
+  expect deadline(ledger, 1000) == start + 2h
   ledger.set_limits(:user(1000), on_blocks(Limit { soft: 9 }), start + 3h)
-  expect ledger.account(:user(1000)).blocks.deadline is none
+  expect deadline(ledger, 1000) is none
 }
 
 test "an owner who's past every limit can still release, but only what they have" {
@@ -77,7 +75,7 @@ test "an owner who's past every limit can still release, but only what they have
   expect ledger.release(ann, blocks(4)) succeeds
   expect ledger.release(ann, blocks(6)) fails NotCharged { owner: :user(1000) }
   expect ledger.release(Owners { ..ann, group: 7 }, blocks(1)) fails NotCharged { owner: :group(7) }
-  expect ledger.account(:user(1000)).usage() == blocks(5)
+  expect usage(ledger, :user(1000)) == blocks(5)
 }
 
 test "a record is kept only while it has usage or limits" {
@@ -85,7 +83,7 @@ test "a record is kept only while it has usage or limits" {
   ledger.set_limits(:group(100), on_blocks(Limit { hard: 10 }), start)
   ledger.charge(ann, blocks(9), start)
   ledger.release(ann, blocks(9))
-  expect ledger.accounts().map(((owner, _)) => owner) == [:group(100)]
+  expect listed(ledger) == [:group(100)]
   ledger.set_limits(:group(100), Limits {}, start)
   expect ledger.accounts().is_empty()
 }
@@ -107,7 +105,7 @@ test "a transfer moves the whole charge, and stops the giver's clock" {
   expect ledger.accounts().map(((owner, each)) => (owner, each.usage()))
     == [(:user(1000), Usage {}), (:user(1002), one_file), (:group(200), one_file)]
 
-  expect ledger.account(:user(1000)).blocks.deadline is none
+  expect deadline(ledger, 1000) is none
 }
 
 test "a transfer that any one limit refuses moves nothing" {
@@ -126,7 +124,7 @@ test "a file can change hands inside a group that's full" {
   ledger.charge(ann, one_file, start)
   ledger.set_limits(:group(100), on_blocks(Limit { hard: 1 }), start)
   expect ledger.transfer(ann, bo, one_file, start) succeeds
-  expect ledger.account(:group(100)).usage() == one_file
+  expect usage(ledger, :group(100)) == one_file
 }
 
 test "an audit finds wrong, surplus and missing records, and a repair mends them" {
@@ -146,7 +144,7 @@ test "an audit finds wrong, surplus and missing records, and a repair mends them
   expect ledger.audit(count) == wrong
   expect ledger.repair(count, start + 1h) == wrong
   expect ledger.audit(count).is_empty()
-  expect ledger.accounts().map(((owner, _)) => owner) == [:user(1001), :group(100)]
+  expect listed(ledger) == [:user(1001), :group(100)]
   expect ledger.account(:group(100)).limits() == on_blocks(Limit { soft: 7, hard: 8 })
   expect ledger.account(:group(100)).blocks.deadline == start + 2h
 }
@@ -160,7 +158,7 @@ test "an audit notices a difference in blocks alone, or in files alone" {
     Mismatch { owner, recorded: one_file, counted }
   })
 
-  expect ledger.account(:user(1000)).usage() == counted
+  expect usage(ledger, :user(1000)) == counted
 }
 
 test "neither the books nor a count can overflow" {

@@ -4,16 +4,9 @@ import quota {
   Account, Defaults, Image, Ledger, Limit, Limits, Owner, OwnerKind, Owners, Refused, Tally, Usage,
 }
 import quota/filesystem { FileSystem }
+import ./helpers { blocks, day, deadline, kib, listed, on_blocks, user }
 
 const soft_10_hard_20 = Limit { soft: 10, hard: 20 }
-
-fn day(number: Int) -> Moment { Moment.epoch() + number * 24h }
-fn kib(count: Size) -> List<u8> { List.filled(count * 1024, u8('x')) }
-fn blocks(count: Size) -> Usage { Usage { blocks: count } }
-fn on_blocks(limit: Limit) -> Limits { Limits { blocks: limit } }
-fn user(id: u32) -> Owners { Owners { user: id, group: 100 } }
-fn listed(ledger: Ledger) -> List<Owner> { ledger.accounts().map(((owner, _)) => owner) }
-fn deadline(ledger: Ledger, id: u32) -> Moment? { ledger.account(:user(id)).blocks.deadline }
 
 test "each user who was never set up has the default as their own allowance" {
   var fs = FileSystem(1000)

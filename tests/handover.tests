@@ -1,34 +1,7 @@
 // Handing a leaver's files to someone else, as a program that imports the package sees it.
 import quota { Account, Image, Ledger, Limit, Limits, Owner, Owners, Refused, Resource, Usage }
-import quota/filesystem { FileId, FileSystem }
-
-fn day(number: Int) -> Moment { Moment.epoch() + number * 24h }
-
-fn kib(count: Size) -> List<u8> {
-  List.filled_by(count * 1024, at => u8(1 + (count + at) % 251))
-}
-
-fn on_blocks(limit: Limit) -> Limits { Limits { blocks: limit } }
-fn user(id: u32) -> Owners { Owners { user: id, group: 100 } }
-fn listed(ledger: Ledger) -> List<Owner> { ledger.accounts().map(((owner, _)) => owner) }
-fn usage(fs: FileSystem, owner: Owner) -> Usage { fs.ledger.account(owner).usage() }
-
-fn make_file(
-  edit fs: FileSystem,
-  owners: Owners,
-  size_in_kib: Size,
-  now: Moment = day(0),
-) -> FileId {
-  id = fs.create(owners, now)
-  fs.write(id, 0, kib(size_in_kib), now)
-  id
-}
-
-fn contents(fs: FileSystem, id: FileId) -> List<u8> {
-  var buffer = List.filled(64 * 1024, u8('?'))
-  size = fs.read(id, 0, edit buffer)
-  copy buffer[..size]
-}
+import quota/filesystem { FileSystem }
+import ./helpers { contents, day, deadline, kib, listed, make_file, on_blocks, usage, user }
 
 fn restore(edit fs: FileSystem, saved: [u8], now: Moment = day(0)) {
   _ = fs.restore(Ledger.load(saved), now)
@@ -50,9 +23,9 @@ test "the files change user, and keep their ids, groups and bytes" {
   expect fs.stat(first)?.owners == Owners { user: 1001, group: 100 }
   expect fs.stat(second)?.owners == Owners { user: 1001, group: 200 }
   expect listed(fs.ledger) == [:user(1001), :group(100), :group(200)]
-  expect usage(fs, :user(1001)) == Usage { blocks: 21, files: 3 }
-  expect usage(fs, :group(100)) == Usage { blocks: 19, files: 2 }
-  expect usage(fs, :group(200)) == Usage { blocks: 2, files: 1 }
+  expect usage(fs.ledger, :user(1001)) == Usage { blocks: 21, files: 3 }
+  expect usage(fs.ledger, :group(100)) == Usage { blocks: 19, files: 2 }
+  expect usage(fs.ledger, :group(200)) == Usage { blocks: 2, files: 1 }
   expect fs.free_blocks() == 979
 }
 
@@ -64,7 +37,7 @@ test "the ids come in order of creation, whatever was removed or given away" {
   fs.change_owners(a, user(5), day(0))
 
   expect fs.hand_over(5, 7, day(0)) == [a, c, d, e]
-  expect usage(fs, :user(7)) == Usage { files: 4 }
+  expect usage(fs.ledger, :user(7)) == Usage { files: 4 }
   expect listed(fs.ledger) == [:user(7), :group(100)]
 }
 
@@ -74,10 +47,10 @@ test "the leaver's limits and deadline are neither kept nor passed on" {
   fs.set_default(:users, on_blocks(default), day(0))
   fs.set_limits(:user(7), on_blocks(Limit { soft: 10, hard: 20 }), day(0))
   file = make_file(edit fs, user(7), 13)
-  expect fs.ledger.account(:user(7)).blocks.deadline == day(7)
+  expect deadline(fs.ledger, 7) == day(7)
 
   expect fs.hand_over(7, 8, day(9)) == [file]
-  expect usage(fs, :user(8)).blocks == 14 and usage(fs, :user(7)) == Usage {}
+  expect usage(fs.ledger, :user(8)).blocks == 14 and usage(fs.ledger, :user(7)) == Usage {}
   for id in [u32(7), 8] {
     account = fs.ledger.account(:user(id))
     expect account.blocks.limit == default and account.blocks_from_default
@@ -114,7 +87,7 @@ test "a group with the leaver's number is left as it is" {
 
   expect fs.hand_over(50, 70, day(0)) == [handed]
   expect fs.ledger.account(:group(50)).own_limits() == on_blocks(Limit { hard: 30 })
-  expect usage(fs, :group(50)) == Usage { blocks: 2, files: 2 }
+  expect usage(fs.ledger, :group(50)) == Usage { blocks: 2, files: 2 }
   expect fs.stat(kept)?.owners == Owners { user: 60, group: 50 }
   expect listed(Ledger.load(fs.ledger.save())) == [:user(60), :user(70), :group(50)]
 }
@@ -141,7 +114,7 @@ test "a file with holes moves just the blocks that it holds" {
 
   expect fs.hand_over(1, 2, day(0)) == [file]
   expect fs.stat(file)?.size == 274_433 and fs.stat(file)?.blocks == 3
-  expect usage(fs, :user(2)) == Usage { blocks: 3, files: 1 }
+  expect usage(fs.ledger, :user(2)) == Usage { blocks: 3, files: 1 }
 
   fs.remove(file)
   expect listed(fs.ledger).is_empty()
@@ -178,9 +151,9 @@ test "a handover starts the successor's own clock, and is refused once that has 
   for id in [u32(1), 2, 3] { _ = make_file(edit fs, user(id), 2) }
 
   _ = fs.hand_over(1, 9, day(3))
-  expect fs.ledger.account(:user(9)).blocks.deadline == day(10)
+  expect deadline(fs.ledger, 9) == day(10)
   _ = fs.hand_over(2, 9, day(9))
-  expect fs.ledger.account(:user(9)).blocks.deadline == day(10)
+  expect deadline(fs.ledger, 9) == day(10)
   expect fs.hand_over(3, 9, day(10)) fails Refused {
     owner: :user(9),
     resource: :blocks,
@@ -297,7 +270,7 @@ test "a handover that's refused, or is to oneself, doesn't outlast a restore" {
 
   fs.set_exempt(:user(3), false, day(0))
   restore(edit fs, saved)
-  expect fs.ledger.account(:user(3)).is_exempt and usage(fs, :user(3)).blocks == 51
+  expect fs.ledger.account(:user(3)).is_exempt and usage(fs.ledger, :user(3)).blocks == 51
 }
 
 test "a handover counts though the leaver had no record, and not for the group of that number" {

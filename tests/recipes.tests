@@ -1,30 +1,22 @@
 // What README.md tells an administrator to do, and what it warns of.
-import quota { Ledger, Limit, Limits, Owners, Refused }
-import quota/filesystem { FileId, FileSystem }
+import quota { Ledger, Limit, Limits, Refused }
+import quota/filesystem { FileSystem }
+import ./helpers { day, deadline, make_file, user }
 
 const soft_10 = Limits { blocks: Limit { soft: 10 } }
-
-fn day(number: Int) -> Moment { Moment.epoch() + number * 24h }
-fn deadline(fs: FileSystem) -> Moment? { fs.ledger.account(:user(1)).blocks.deadline }
-
-fn write_12_kib(edit fs: FileSystem, now: Moment) -> FileId {
-  id = fs.create(Owners { user: 1, group: 100 }, now)
-  fs.write(id, 0, List.filled(12 * 1024, u8('x')), now)
-  id
-}
 
 fn books_from_day_0() -> List<u8> {
   var fs = FileSystem(1000)
   fs.set_default(:users, soft_10, day(0))
-  _ = write_12_kib(edit fs, day(0))
+  _ = make_file(edit fs, user(1), 12, day(0))
   fs.ledger.save()
 }
 
 test "a restart keeps a deadline if the files go back before the books" {
   var fs = FileSystem(1000)
-  file = write_12_kib(edit fs, day(9))
+  file = make_file(edit fs, user(1), 12, day(9))
   expect fs.restore(Ledger.load(books_from_day_0()), day(9)).is_empty()
-  expect deadline(fs) == day(7)
+  expect deadline(fs.ledger, 1) == day(7)
   expect fs.write(file, 12 * 1024, "x", day(9)) fails Refused {
     owner: :user(1),
     resource: :blocks,
@@ -35,8 +27,8 @@ test "a restart keeps a deadline if the files go back before the books" {
 test "a restart in the other order gives fresh grace" {
   var fs = FileSystem(1000)
   _ = fs.restore(Ledger.load(books_from_day_0()), day(9))
-  _ = write_12_kib(edit fs, day(9))
-  expect deadline(fs) == day(16)
+  _ = make_file(edit fs, user(1), 12, day(9))
+  expect deadline(fs.ledger, 1) == day(16)
 }
 
 test "a deadline from a wrong clock stays, until the soft limit is raised and put back" {
@@ -48,16 +40,16 @@ test "a deadline from a wrong clock stays, until the soft limit is raised and pu
     fs.set_limits(:user(1), soft_10, day(0))
   }
 
-  _ = write_12_kib(edit fs, wrong)
+  _ = make_file(edit fs, user(1), 12, wrong)
   account = fs.ledger.account(:user(1))
   fs.set_limits(:user(1), account.own_limits(), day(1))
-  expect deadline(fs) == wrong + 7 * 24h
+  expect deadline(fs.ledger, 1) == wrong + 7 * 24h
 
   var raised = account.own_limits()
   raised.blocks.soft = account.blocks.used
   fs.set_limits(:user(1), raised, day(1))
   fs.set_limits(:user(1), account.own_limits(), day(1))
-  expect deadline(fs) == day(8)
+  expect deadline(fs.ledger, 1) == day(8)
   expect fs.ledger.account(:user(1)).own_limits() == account.own_limits()
   expect fs.ledger.account(:user(1)).limits() == soft_10
 }

@@ -4,8 +4,8 @@ import quota {
 }
 import random
 import quota/filesystem { FileSystem }
+import ./helpers { start }
 
-const start = Moment.epoch()
 const longest = Duration.from_seconds(Int.max_value())
 
 // It has both trees, branches at two levels, and every kind of field.
