@@ -1,5 +1,7 @@
 import ./quota { Limit }
-import ./tests/helpers { contents, kib, listed, on_blocks, start, usage }
+import ./tests/helpers {
+  contents, kib, listed, on_blocks, past_hard_limit, refusal_of, start, usage,
+}
 
 const ann = Owners { user: 1000, group: 100 }
 
@@ -7,12 +9,8 @@ test "a pointer block is charged, and counts toward the limit" {
   var fs = FileSystem(100)
   fs.set_limits(:group(100), on_blocks(Limit { hard: 13 }), start)
   file = fs.create(ann, start)
-  expect fs.write(file, 0, kib(13), start) fails Refused {
-    owner: :group(100),
-    resource: :blocks,
-    reason: :hard_limit,
-  }
-
+  expect refusal_of(() => fs.write(file, 0, kib(13), start))
+    == past_hard_limit(:group(100), :blocks)
   expect fs.free_blocks() == 100 and fs.stat(file)?.size == 0
 
   fs.set_limits(:group(100), on_blocks(Limit { hard: 14 }), start)

@@ -1,4 +1,6 @@
-import ./tests/helpers { blocks, deadline, listed, on_blocks, start, usage }
+import ./tests/helpers {
+  blocks, deadline, listed, on_blocks, out_of_grace, past_hard_limit, refusal_of, start, usage,
+}
 
 const ann = Owners { user: 1000, group: 100 }
 const bo = Owners { user: 1001, group: 100 }
@@ -26,12 +28,8 @@ test "when the group refuses, the user isn't charged and their clock doesn't sta
   ledger.set_limits(:group(100), on_blocks(Limit { hard: 10 }), start)
   ledger.charge(bo, blocks(8), start)
   before = ledger.accounts()
-  expect ledger.charge(ann, blocks(3), start) fails Refused {
-    owner: :group(100),
-    resource: :blocks,
-    reason: :hard_limit,
-  }
-
+  expect refusal_of(() => ledger.charge(ann, blocks(3), start))
+    == past_hard_limit(:group(100), :blocks)
   expect ledger.accounts() == before
 }
 
@@ -43,18 +41,11 @@ test "blocks and files have their own clocks" {
     start,
   )
   ledger.charge(ann, Usage { blocks: 1, files: 1 }, start)
-  expect ledger.check(ann, blocks(1), start + 1h) fails Refused {
-    resource: :blocks,
-    reason: :grace_expired,
-    ..,
-  }
-
+  expect refusal_of(() => ledger.check(ann, blocks(1), start + 1h))
+    == out_of_grace(:user(1000), :blocks)
   expect ledger.check(ann, Usage { files: 1 }, start + 1h) succeeds
-  expect ledger.check(ann, Usage { files: 1 }, start + 2h) fails Refused {
-    resource: :files,
-    reason: :grace_expired,
-    ..,
-  }
+  expect refusal_of(() => ledger.check(ann, Usage { files: 1 }, start + 2h))
+    == out_of_grace(:user(1000), :files)
 }
 
 test "a lower soft limit starts the clock, and new settings don't move a running one" {
@@ -162,26 +153,18 @@ test "an audit notices a difference in blocks alone, or in files alone" {
 }
 
 test "neither the books nor a count can overflow" {
+  too_many = Refused { owner: :group(100), resource: :blocks, reason: :overflow }
   var ledger = Ledger(), count = Tally()
   ledger.charge(ann, blocks(meter.max_count), start)
   count.add(ann, blocks(meter.max_count))
-  expect ledger.charge(bo, blocks(1), start) fails Refused {
-    owner: :group(100),
-    reason: :overflow,
-    ..,
-  }
-
+  expect refusal_of(() => ledger.charge(bo, blocks(1), start)) == too_many
   expect count.add(bo, blocks(1)) fails Overflow {}
   expect ledger.audit(count).is_empty()
 
   ledger.charge(ann, Usage { files: meter.max_count }, start)
   count.add(ann, Usage { files: meter.max_count })
-  expect ledger.charge(bo, Usage { files: 1 }, start) fails Refused {
-    resource: :files,
-    reason: :overflow,
-    ..,
-  }
-
+  expect refusal_of(() => ledger.charge(bo, Usage { files: 1 }, start))
+    == Refused { ..too_many, resource: :files }
   expect count.add(bo, Usage { files: 1 }) fails Overflow {}
   expect ledger.audit(count).is_empty()
 }

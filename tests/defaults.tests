@@ -4,7 +4,9 @@ import quota {
   Account, Defaults, Image, Ledger, Limit, Limits, Owner, OwnerKind, Owners, Refused, Tally, Usage,
 }
 import quota/filesystem { FileSystem }
-import ./helpers { blocks, day, deadline, kib, listed, on_blocks, user }
+import ./helpers {
+  blocks, day, deadline, kib, listed, on_blocks, out_of_grace, past_hard_limit, refusal_of, user,
+}
 
 const soft_10_hard_20 = Limit { soft: 10, hard: 20 }
 
@@ -15,12 +17,8 @@ test "each user who was never set up has the default as their own allowance" {
   fs.write(file, 0, kib(13), day(0))
   expect fs.ledger.account(:user(1000)).blocks.used == 14 and deadline(fs.ledger, 1000) == day(7)
 
-  expect fs.write(file, 13 * 1024, kib(7), day(1)) fails Refused {
-    owner: :user(1000),
-    resource: :blocks,
-    reason: :hard_limit,
-  }
-
+  expect refusal_of(() => fs.write(file, 13 * 1024, kib(7), day(1)))
+    == past_hard_limit(:user(1000), :blocks)
   expect fs.write(file, 13 * 1024, kib(6), day(1)) succeeds
   fs.write(fs.create(user(1001), day(1)), 0, kib(10), day(1))
   expect deadline(fs.ledger, 1001) is none
@@ -34,22 +32,14 @@ test "the groups' default binds groups, and not the users with the same numbers"
   var fs = FileSystem(1000)
   fs.set_default(:groups, Limits { files: Limit { hard: 2 } }, day(0))
   for id in [u32(1), 2] { _ = fs.create(Owners { user: id, group: 50 }, day(0)) }
-  expect fs.create(Owners { user: 3, group: 50 }, day(0)) fails Refused {
-    owner: :group(50),
-    resource: :files,
-    reason: :hard_limit,
-  }
-
+  expect refusal_of(() => fs.create(Owners { user: 3, group: 50 }, day(0)))
+    == past_hard_limit(:group(50), :files)
   expect listed(fs.ledger) == [:user(1), :user(2), :group(50)]
 
   files = [u32(60), 61, 62].map(group => fs.create(Owners { user: 50, group }, day(0)))
   before = fs.ledger.accounts()
-  expect fs.change_owners(files[0], Owners { user: 50, group: 50 }, day(0)) fails Refused {
-    owner: :group(50),
-    resource: :files,
-    reason: :hard_limit,
-  }
-
+  expect refusal_of(() => fs.change_owners(files[0], Owners { user: 50, group: 50 }, day(0)))
+    == past_hard_limit(:group(50), :files)
   expect fs.ledger.accounts() == before and fs.stat(files[0])?.owners.group == 60
 }
 
@@ -61,21 +51,15 @@ test "an own limit replaces the default's pair for that resource, until it's set
   mixed = ledger.account(:user(7))
   expect mixed.blocks.deadline is none and mixed.own_limits() == on_blocks(Limit { hard: 100 })
   expect not mixed.blocks_from_default and mixed.files_from_default
-  expect ledger.charge(user(7), Usage { files: 1 }, day(0)) fails Refused {
-    owner: :user(7),
-    resource: :files,
-    reason: :hard_limit,
-  }
+  expect refusal_of(() => ledger.charge(user(7), Usage { files: 1 }, day(0)))
+    == past_hard_limit(:user(7), :files)
 
   ledger.set_limits(:user(7), Limits {}, day(3))
   account = ledger.account(:user(7))
   expect account.blocks.limit == soft_10_hard_20 and account.blocks_from_default
   expect account.blocks.deadline == day(10)
-  expect ledger.charge(user(7), blocks(1), day(3)) fails Refused {
-    owner: :user(7),
-    resource: :blocks,
-    reason: :hard_limit,
-  }
+  expect refusal_of(() => ledger.charge(user(7), blocks(1), day(3)))
+    == past_hard_limit(:user(7), :blocks)
 }
 
 test "a new default starts and stops clocks at once, and moves none that's running" {
@@ -91,12 +75,8 @@ test "a new default starts and stops clocks at once, and moves none that's runni
   ledger.set_default(:users, on_blocks(Limit { soft: 15 }), day(3))
   expect users.map(id => deadline(ledger, id)) == [none, none, day(7), none]
 
-  expect ledger.charge(user(3), blocks(1), day(7)) fails Refused {
-    owner: :user(3),
-    resource: :blocks,
-    reason: :grace_expired,
-  }
-
+  expect refusal_of(() => ledger.charge(user(3), blocks(1), day(7)))
+    == out_of_grace(:user(3), :blocks)
   expect ledger.charge(user(4), blocks(1), day(7)) succeeds
 }
 
@@ -132,21 +112,15 @@ test "an exempt user follows no default, but their group's limit still binds" {
   var ledger = Ledger()
   ledger.set_default(:users, on_blocks(soft_10_hard_20), day(0))
   ledger.set_limits(:group(9), on_blocks(Limit { hard: 600 }), day(0))
-  expect ledger.charge(root, blocks(21), day(0)) fails Refused {
-    owner: :user(0),
-    resource: :blocks,
-    reason: :hard_limit,
-  }
+  expect refusal_of(() => ledger.charge(root, blocks(21), day(0)))
+    == past_hard_limit(:user(0), :blocks)
 
   ledger.set_exempt(:user(0), true, day(0))
   expect listed(ledger) == [:user(0), :group(9)]
   ledger.charge(root, blocks(500), day(0))
   expect deadline(ledger, 0) is none
-  expect ledger.charge(root, blocks(101), day(0)) fails Refused {
-    owner: :group(9),
-    resource: :blocks,
-    reason: :hard_limit,
-  }
+  expect refusal_of(() => ledger.charge(root, blocks(101), day(0)))
+    == past_hard_limit(:group(9), :blocks)
 
   ledger.set_exempt(:user(0), false, day(2))
   expect deadline(ledger, 0) == day(9)
@@ -240,11 +214,8 @@ test "books that were saved before there were defaults still load, and can then 
     day(1),
   )
   expect ledger.account(:user(1000)).blocks == before.blocks
-  expect ledger.charge(user(1000), Usage { files: 1 }, day(1)) fails Refused {
-    owner: :user(1000),
-    resource: :files,
-    reason: :hard_limit,
-  }
+  expect refusal_of(() => ledger.charge(user(1000), Usage { files: 1 }, day(1)))
+    == past_hard_limit(:user(1000), :files)
 
   ledger.set_default(:users, Limits {}, day(1))
   expect ledger.save() == saved

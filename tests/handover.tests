@@ -1,15 +1,13 @@
 // Handing a leaver's files to someone else, as a program that imports the package sees it.
-import quota { Account, Image, Ledger, Limit, Limits, Owner, Owners, Refused, Resource, Usage }
+import quota { Account, Image, Ledger, Limit, Limits, Owner, Owners, Resource, Usage }
 import quota/filesystem { FileSystem }
-import ./helpers { contents, day, deadline, kib, listed, make_file, on_blocks, usage, user }
+import ./helpers {
+  contents, day, deadline, kib, listed, make_file, on_blocks, out_of_grace, past_hard_limit,
+  refusal_of, usage, user,
+}
 
 fn restore(edit fs: FileSystem, saved: [u8], now: Moment = day(0)) {
   _ = fs.restore(Ledger.load(saved), now)
-}
-
-fn refusal_of(edit fs: FileSystem, leaver: u32, successor: u32, now: Moment) -> Refused? {
-  _ = fs.hand_over(leaver, successor, now) catch refused { return refused }
-  none
 }
 
 test "the files change user, and keep their ids, groups and bytes" {
@@ -72,11 +70,7 @@ test "a leaver with no files still loses their limits and mark" {
   expect not fs.ledger.account(:user(3)).is_exempt and not fs.ledger.account(:user(4)).is_exempt
 
   file = fs.create(user(3), day(0))
-  expect fs.write(file, 0, kib(20), day(0)) fails Refused {
-    owner: :user(3),
-    resource: :blocks,
-    reason: :hard_limit,
-  }
+  expect refusal_of(() => fs.write(file, 0, kib(20), day(0))) == past_hard_limit(:user(3), :blocks)
 }
 
 test "a group with the leaver's number is left as it is" {
@@ -137,8 +131,7 @@ test "if there's room for only some of the files, the leaver keeps everything" {
   }
 
   before = fs.ledger.save()
-  expect refusal_of(edit fs, 1, 2, day(1))
-    == Refused { owner: :user(2), resource, reason: :hard_limit }
+  expect refusal_of(() => fs.hand_over(1, 2, day(1))) == past_hard_limit(:user(2), resource)
   expect fs.ledger.save() == before and files.all(id => fs.stat(id)?.owners == user(1))
 
   fs.set_limits(:user(2), Limits { blocks: Limit { hard: 16 }, files: Limit { hard: 2 } }, day(1))
@@ -154,11 +147,7 @@ test "a handover starts the successor's own clock, and is refused once that has 
   expect deadline(fs.ledger, 9) == day(10)
   _ = fs.hand_over(2, 9, day(9))
   expect deadline(fs.ledger, 9) == day(10)
-  expect fs.hand_over(3, 9, day(10)) fails Refused {
-    owner: :user(9),
-    resource: :blocks,
-    reason: :grace_expired,
-  }
+  expect refusal_of(() => fs.hand_over(3, 9, day(10))) == out_of_grace(:user(9), :blocks)
 }
 
 test "a limit doesn't stop a handover that adds nothing to what it counts" {
@@ -210,11 +199,7 @@ test "a newcomer stays under the default, however often the leaver's books are r
   }
 
   file = fs.create(user(3), day(0))
-  expect fs.write(file, 0, kib(20), day(0)) fails Refused {
-    owner: :user(3),
-    resource: :blocks,
-    reason: :hard_limit,
-  }
+  expect refusal_of(() => fs.write(file, 0, kib(20), day(0))) == past_hard_limit(:user(3), :blocks)
 }
 
 test "a newcomer keeps their own deadline across a restore, and their usage is corrected" {
@@ -263,8 +248,7 @@ test "a handover that's refused, or is to oneself, doesn't outlast a restore" {
   _ = make_file(edit fs, user(3), 50)
   saved = fs.ledger.save()
 
-  expect refusal_of(edit fs, 3, 4, day(0))
-    == Refused { owner: :user(4), resource: :blocks, reason: :hard_limit }
+  expect refusal_of(() => fs.hand_over(3, 4, day(0))) == past_hard_limit(:user(4), :blocks)
   expect fs.hand_over(3, 3, day(0)).is_empty()
   expect fs.ledger.save() == saved
 

@@ -1,6 +1,6 @@
 // The helpers that several test files share. They use only what an importer of the package can.
-import quota { Ledger, Limit, Limits, Owner, Owners, Usage }
-import quota/filesystem { FileId, FileSystem }
+import quota { Ledger, Limit, Limits, Owner, Owners, Refused, Resource, Usage }
+import quota/filesystem { FileId, FileSystem, Problem }
 
 pub const start = Moment.epoch()
 
@@ -38,3 +38,17 @@ pub fn usage(ledger: Ledger, owner: Owner) -> Usage { ledger.account(owner).usag
 
 // Returns a user's deadline for blocks.
 pub fn deadline(ledger: Ledger, id: u32) -> Moment? { ledger.account(:user(id)).blocks.deadline }
+
+// Returns why a call was refused, or none if it succeeded. Any other failure fails the test.
+pub fn refusal_of<T>(call: fn() -> T fails Refused | Problem) -> Refused? {
+  _ = call() catch Refused(refused) { return refused }
+  none
+}
+
+pub fn past_hard_limit(owner: Owner, resource: Resource) -> Refused {
+  Refused { owner, resource, reason: :hard_limit }
+}
+
+pub fn out_of_grace(owner: Owner, resource: Resource) -> Refused {
+  Refused { owner, resource, reason: :grace_expired }
+}

@@ -1,7 +1,7 @@
 // What README.md tells an administrator to do, and what it warns of.
-import quota { Ledger, Limit, Limits, Refused }
+import quota { Ledger, Limit, Limits }
 import quota/filesystem { FileSystem }
-import ./helpers { day, deadline, make_file, user }
+import ./helpers { day, deadline, make_file, out_of_grace, refusal_of, user }
 
 const soft_10 = Limits { blocks: Limit { soft: 10 } }
 
@@ -17,11 +17,7 @@ test "a restart keeps a deadline if the files go back before the books" {
   file = make_file(edit fs, user(1), 12, day(9))
   expect fs.restore(Ledger.load(books_from_day_0()), day(9)).is_empty()
   expect deadline(fs.ledger, 1) == day(7)
-  expect fs.write(file, 12 * 1024, "x", day(9)) fails Refused {
-    owner: :user(1),
-    resource: :blocks,
-    reason: :grace_expired,
-  }
+  expect refusal_of(() => fs.write(file, 12 * 1024, "x", day(9))) == out_of_grace(:user(1), :blocks)
 }
 
 test "a restart in the other order gives fresh grace" {
