@@ -1,53 +1,15 @@
-import crc
 import quota {
   Account, Grace, GracePeriod, Image, Ledger, Limit, Limits, Owner, OwnerKind, Owners, Usage,
 }
 import random
 import quota/filesystem { FileSystem }
 import ./helpers { start }
+import ./saved_books {
+  books_with_user_3_exempt, expect_reads_back, expect_same_in_place, sample, sample_after_handover,
+  sample_with_defaults, sealed, with_user_tree,
+}
 
 const longest = Duration.from_seconds(Int.max_value())
-
-// It has both trees, branches at two levels, and every kind of field.
-fn sample() -> Ledger {
-  var ledger = Ledger(Grace { blocks: 1h, files: 2h })
-  limits = Limits { blocks: Limit { soft: 5, hard: 900 }, files: Limit { soft: 0, hard: 9 } }
-  ledger.set_limits(:user(1000), limits, start)
-  for user in [u32(0), 1000, 1001, 0xffff_ffff] {
-    ledger.charge(
-      Owners { user, group: user % 2 },
-      Usage { blocks: 300, files: 1 },
-      start,
-    ) catch _ {
-      panic("the sample is within its limits")
-    }
-  }
-
-  ledger
-}
-
-// The sample with both defaults, marks, and clocks that a default started.
-fn sample_with_defaults() -> Ledger {
-  var ledger = sample()
-  ledger.set_default(:users, Limits { blocks: Limit { soft: 200, hard: 400 } }, start)
-  ledger.set_default(:groups, Limits { files: Limit { soft: 1 } }, start)
-  for owner in [Owner.user(0), :user(1000), :group(7)] { ledger.set_exempt(owner, true, start) }
-  ledger
-}
-
-// The sample's limits, defaults and marks on a file system that has had a handover.
-fn sample_after_handover() -> Ledger {
-  var fs = FileSystem(0)
-  for user in [u32(0), 1000, 1001] {
-    _ = fs.create(Owners { user, group: user % 2 }, start) catch _ { panic("it has no limits yet") }
-  }
-
-  _ = fs.restore(sample_with_defaults(), start)
-  _ = fs.hand_over(1001, 0xffff_ffff, start) catch _ { panic("users have no default for files") }
-  fs.ledger
-}
-
-fn sealed(body: [u8]) -> List<u8> { concat([body, crc.crc32(0, body).le_bytes()]) }
 
 test "the format, worked by hand" {
   var ledger = Ledger(Grace { blocks: 3us, files: 4us })
@@ -86,21 +48,12 @@ test "the format with a default and a mark, worked by hand" {
   expect ledger.save() == sealed(body)
 }
 
-// Books in which user 3 is exempt, and there's nothing else.
-fn of_generation(generation: u64) -> List<u8> {
-  var body = copy "QTR3".bytes
-  for number in [3, 4, 48, 0, generation] { body.put_le64(number) }
-  body.extend([0, 0, 0, 0])              // The defaults are at 44.
-  body.extend([0x40, 3, 0, 0, 0, 0, 0])  // User 3 is at 48.
-  sealed(body)
-}
-
 test "the format after handovers, worked by hand" {
   var fs = FileSystem(0, grace: Grace { blocks: 3us, files: 4us })
   fs.set_exempt(:user(3), true, start)
-  for generation in 1..=2 {
+  for count in 1..=2 {
     _ = fs.hand_over(1, 2, start)
-    expect fs.ledger.save() == of_generation(u64(generation))
+    expect fs.ledger.save() == books_with_user_3_exempt(u64(count))
   }
 
   expect_reads_back(each(fs.ledger, sample_after_handover()))
@@ -108,14 +61,14 @@ test "the format after handovers, worked by hand" {
 
 test "with no handover of its own, a file system saves just the books that it was restored from" {
   var fs = FileSystem(0)
-  for saved in [of_generation(5), of_generation(2), Ledger().save()] {
+  for saved in [books_with_user_3_exempt(5), books_with_user_3_exempt(2), Ledger().save()] {
     _ = fs.restore(Ledger.load(saved), start)
     expect fs.ledger.save() == saved
   }
 }
 
-test "a handover outlasts books of any generation, even after older ones were restored" {
-  saved = of_generation(each<u64>(1, 1 << 56, u64.max_value() - 1, u64.max_value()))
+test "a handover outlasts books with any count, even after older ones were restored" {
+  saved = books_with_user_3_exempt(each<u64>(1, 1 << 56, u64.max_value() - 1, u64.max_value()))
   var fs = FileSystem(0)
   _ = fs.restore(Ledger.load(saved), start)
   _ = fs.restore(Ledger(), start)
@@ -126,16 +79,9 @@ test "a handover outlasts books of any generation, even after older ones were re
   expect not fs.ledger.account(:user(3)).is_exempt
 }
 
-test "a generation that's 0 or is cut short is refused" {
-  expect Ledger.load(of_generation(0)) fails :malformed
-  expect Image.open(sealed(of_generation(1)[..each(36..48)])) fails :malformed
-}
-
-fn expect_reads_back(ledger: Ledger) {
-  loaded = Ledger.load(ledger.save())
-  expect loaded.accounts() == ledger.accounts()
-  expect loaded.grace == ledger.grace and loaded.defaults == ledger.defaults
-  expect_same_in_place(ledger)
+test "a count of handovers that's 0 or is cut short is refused" {
+  expect Ledger.load(books_with_user_3_exempt(0)) fails :malformed
+  expect Image.open(sealed(books_with_user_3_exempt(1)[..each(36..48)])) fails :malformed
 }
 
 type Setting =
@@ -308,31 +254,6 @@ test "a saved deadline has to go with the default" {
 test "defaults that are cut short are refused" {
   defaults = [u8(0b01), 5, 0, 0, 0b10, 5]
   expect Image.open(with_user_tree(defaults[..each(0..defaults.size)], 0, "QTR2")) fails :malformed
-}
-
-fn with_user_tree(nodes: [u8], root: u64, magic: Str = "QTR1") -> List<u8> {
-  var body = copy magic.bytes
-  for number in [0, 0, 36 + root, 0] { body.put_le64(number) }
-  sealed(concat([body, nodes]))
-}
-
-// Looks up each owner on disk, and also the ids that differ from theirs in one digit.
-fn expect_same_in_place(ledger: Ledger) {
-  saved = ledger.save()
-  image = Image.open(saved)
-  expect image.defaults == ledger.defaults
-  for owner in [Owner.user(0), :group(0)] { expect image.account(owner) == ledger.account(owner) }
-  for (known, _) in ledger.accounts() {
-    id = match known {
-      :user(number) | :group(number) => number
-    }
-
-    for flip in [u32(0), 1, 0x100, 0x8000_0000] {
-      for owner in [Owner.user(id ^ flip), :group(id ^ flip)] {
-        expect image.account(owner) == ledger.account(owner)
-      }
-    }
-  }
 }
 
 test "accounts are found in place in a tree of full depth, with links of three bytes" {
