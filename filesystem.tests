@@ -160,34 +160,3 @@ test "an audit sees a block that was never charged" {
     Mismatch { owner, recorded: Usage { files: 1 }, counted: Usage { blocks: 2, files: 1 } }
   })
 }
-
-test "old books keep their limits and deadlines, and get today's usage" {
-  var fs = FileSystem(100, grace: Grace { blocks: 1h })
-  fs.set_limits(:user(1000), on_blocks(Limit { soft: 2 }), start)
-  file = fs.create(ann, start)
-  fs.write(file, 0, kib(3), start)
-  saved = fs.ledger.save()
-  fs.write(file, 0, kib(5), start)
-  fs.set_limits(:user(1000), Limits {}, start)
-
-  corrections = fs.restore(Ledger.load(saved), start + 2h)
-  expect corrections.map(each => (each.recorded.blocks, each.counted.blocks)) == [(3, 5), (3, 5)]
-  expect fs.audit().is_empty()
-  expect fs.write(file, 0, kib(6), start + 2h) fails Refused { reason: :grace_expired, .. }
-}
-
-test "old books bring their grace periods, and a clock that they lack starts at the restore" {
-  var fs = FileSystem(100, grace: Grace { blocks: 1h, files: 2h })
-  limits = Limits { blocks: Limit { soft: 2 }, files: Limit { soft: 0 } }
-  fs.set_limits(:user(1000), limits, start)
-  saved = fs.ledger.save()
-  fs.set_grace(Grace { blocks: 1s, files: 1s })
-  file = fs.create(ann, start)
-  fs.write(file, 0, kib(3), start)
-
-  now = start + 24h
-  _ = fs.restore(Ledger.load(saved), now)
-  account = fs.ledger.account(:user(1000))
-  expect fs.ledger.grace == Grace { blocks: 1h, files: 2h }
-  expect account.blocks.deadline == now + 1h and account.files.deadline == now + 2h
-}

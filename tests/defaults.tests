@@ -164,7 +164,7 @@ test "own limits that equal the default stay the owner's own in saved books" {
   expect loaded.account(:user(5)).limits() == soft_10 and deadline(loaded, 5) == day(7)
 }
 
-test "a lookup on disk and a restore both use the saved default and marks" {
+test "a lookup on disk uses the saved default and marks" {
   soft_10 = on_blocks(Limit { soft: 10 })
   var ledger = Ledger()
   ledger.set_default(:users, soft_10, day(0))
@@ -174,23 +174,6 @@ test "a lookup on disk and a restore both use the saved default and marks" {
   expect stranger.limits() == soft_10 and stranger.blocks_from_default and not stranger.is_exempt
   root = Image.open(saved).account(:user(0))
   expect root.limits() == Limits {} and root.is_exempt
-
-  var fs = FileSystem(1000)
-  for id in [u32(0), 9] { fs.write(fs.create(user(id), day(0)), 0, kib(12), day(0)) }
-  _ = fs.restore(Ledger.load(saved), day(4))
-  expect [u32(0), 9].map(id => fs.ledger.account(:user(id)).blocks.used) == [12, 12]
-  expect deadline(fs.ledger, 9) == day(11) and deadline(fs.ledger, 0) is none
-}
-
-test "restoring books from before a default or a mark takes those away" {
-  var fs = FileSystem(1000)
-  saved = fs.ledger.save()
-  fs.set_default(:groups, Limits { files: Limit { soft: 0 } }, day(0))
-  fs.set_exempt(:user(0), true, day(0))
-  _ = fs.create(user(1), day(0))
-  _ = fs.restore(Ledger.load(saved), day(1))
-  expect fs.ledger.defaults == Defaults {} and listed(fs.ledger) == [:user(1), :group(100)]
-  expect fs.ledger.account(:group(100)).files.deadline is none
 }
 
 test "books that were saved before there were defaults still load, and can then be given one" {

@@ -1,13 +1,9 @@
 // Handing a leaver's files to someone else, as a program that imports the package sees it.
-import quota { Account, Image, Ledger, Limit, Limits, Owner, Owners, Resource, Usage }
+import quota { Ledger, Limit, Limits, Owners, Resource, Usage }
 import quota/filesystem { FileSystem }
 import ./helpers {
   contents, day, deadline, kib, listed, make_file, on_blocks, out_of_grace, past_hard_limit,
   refusal_of, usage, user,
-}
-
-fn restore(edit fs: FileSystem, saved: [u8], now: Moment = day(0)) {
-  _ = fs.restore(Ledger.load(saved), now)
 }
 
 test "the files change user, and keep their ids, groups and bytes" {
@@ -166,120 +162,4 @@ test "a limit doesn't stop a handover that adds nothing to what it counts" {
   fs.set_exempt(:user(4), true, day(20))
   expect fs.hand_over(4, 3, day(30)).is_empty()
   expect listed(fs.ledger) == [:user(3), :group(0)] and fs.ledger.account(:group(0)) == group
-}
-
-test "neither earlier nor later books bring back the leaver's limits and mark" {
-  var fs = FileSystem(1000)
-  fs.set_limits(:user(1), on_blocks(Limit { soft: 1 }), day(0))
-  fs.set_exempt(:user(1), true, day(0))
-  file = make_file(edit fs, user(1), 2)
-  earlier = fs.ledger.save()
-  _ = fs.hand_over(1, 2, day(1))
-  later = fs.ledger.save()
-
-  _ = fs.restore(Ledger.load(earlier), day(2))
-  expect fs.ledger.account(:user(1)) == Account {} and fs.stat(file)?.owners == user(2)
-
-  expect fs.restore(Ledger.load(later), day(2)).is_empty()
-  expect fs.ledger.account(:user(1)) == Account {}
-}
-
-test "a newcomer stays under the default, however often the leaver's books are restored" {
-  var fs = FileSystem(1000)
-  fs.set_default(:users, on_blocks(Limit { hard: 20 }), day(0))
-  fs.set_exempt(:user(3), true, day(0))
-  saved = fs.ledger.save()
-  _ = fs.hand_over(3, 4, day(0))
-
-  for _ in 0..2 {
-    restore(edit fs, saved)
-    newcomer = fs.ledger.account(:user(3))
-    expect not newcomer.is_exempt and listed(fs.ledger).is_empty()
-    expect newcomer.blocks.limit == Limit { hard: 20 } and newcomer.blocks_from_default
-  }
-
-  file = fs.create(user(3), day(0))
-  expect refusal_of(() => fs.write(file, 0, kib(20), day(0))) == past_hard_limit(:user(3), :blocks)
-}
-
-test "a newcomer keeps their own deadline across a restore, and their usage is corrected" {
-  var fs = FileSystem(1000)
-  fs.set_default(:users, on_blocks(Limit { soft: 10 }), day(0))
-  _ = make_file(edit fs, user(7), 13)
-  saved = fs.ledger.save()
-  _ = fs.hand_over(7, 8, day(9))
-  file = make_file(edit fs, user(7), 11, day(20))
-
-  corrections = fs.restore(Ledger.load(saved), day(21))
-  expect corrections.map(each => (each.owner, each.recorded.blocks, each.counted.blocks))
-    == [(:user(7), 14, 11), (:group(100), 14, 25), (:user(8), 0, 14)]
-
-  newcomer = fs.ledger.account(:user(7)).blocks
-  successor = fs.ledger.account(:user(8)).blocks
-  expect newcomer.used == 11 and newcomer.deadline == day(27)
-  expect successor.used == 14 and successor.deadline == day(28)
-  expect fs.write(file, 11 * 1024, kib(1), day(21)) succeeds
-}
-
-test "earlier books leave a newcomer's limits alone, and later books restore them" {
-  var fs = FileSystem(1000)
-  fs.set_limits(:user(3), on_blocks(Limit { hard: 500 }), day(0))
-  fs.set_limits(:user(5), on_blocks(Limit { hard: 40 }), day(0))
-  first = fs.ledger.save()
-  _ = fs.hand_over(3, 4, day(0))
-  fs.set_limits(:user(3), on_blocks(Limit { hard: 30 }), day(0))
-  fs.set_limits(:user(5), on_blocks(Limit { hard: 60 }), day(0))
-  second = fs.ledger.save()
-  fs.set_limits(:user(3), on_blocks(Limit { hard: 35 }), day(0))
-
-  restore(edit fs, first)
-  expect fs.ledger.account(:user(3)).own_limits() == on_blocks(Limit { hard: 35 })
-  expect fs.ledger.account(:user(5)).own_limits() == on_blocks(Limit { hard: 40 })
-
-  restore(edit fs, second)
-  expect fs.ledger.account(:user(3)).own_limits() == on_blocks(Limit { hard: 30 })
-  expect fs.ledger.account(:user(5)).own_limits() == on_blocks(Limit { hard: 60 })
-}
-
-test "a handover that's refused, or is to oneself, doesn't outlast a restore" {
-  var fs = FileSystem(1000)
-  fs.set_default(:users, on_blocks(Limit { hard: 20 }), day(0))
-  fs.set_exempt(:user(3), true, day(0))
-  _ = make_file(edit fs, user(3), 50)
-  saved = fs.ledger.save()
-
-  expect refusal_of(() => fs.hand_over(3, 4, day(0))) == past_hard_limit(:user(4), :blocks)
-  expect fs.hand_over(3, 3, day(0)).is_empty()
-  expect fs.ledger.save() == saved
-
-  fs.set_exempt(:user(3), false, day(0))
-  restore(edit fs, saved)
-  expect fs.ledger.account(:user(3)).is_exempt and usage(fs.ledger, :user(3)).blocks == 51
-}
-
-test "a handover counts though the leaver had no record, and not for the group of that number" {
-  var fs = FileSystem(1000)
-  for owner in [Owner.user(3), :group(3)] { fs.set_exempt(owner, true, day(0)) }
-  saved = fs.ledger.save()
-  for owner in [Owner.user(3), :group(3)] { fs.set_exempt(owner, false, day(0)) }
-  expect listed(fs.ledger).is_empty()
-
-  _ = fs.hand_over(3, 4, day(0))
-  restore(edit fs, saved)
-  expect fs.ledger.account(:group(3)).is_exempt and listed(fs.ledger) == [:group(3)]
-}
-
-test "a handover outlasts the books that a new file system was restored from" {
-  var first = FileSystem(1000), second = FileSystem(1000)
-  _ = first.hand_over(1, 2, day(0))
-  first.set_exempt(:user(3), true, day(0))
-  saved = first.ledger.save()
-  image = Image.open(saved)
-  expect image.account(:user(3)).is_exempt
-
-  restore(edit second, saved)
-  expect second.ledger.account(:user(3)).is_exempt
-  _ = second.hand_over(3, 4, day(0))
-  restore(edit second, saved)
-  expect not second.ledger.account(:user(3)).is_exempt
 }

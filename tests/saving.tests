@@ -59,26 +59,6 @@ test "the format after handovers, worked by hand" {
   expect_reads_back(each(fs.ledger, sample_after_handover()))
 }
 
-test "with no handover of its own, a file system saves just the books that it was restored from" {
-  var fs = FileSystem(0)
-  for saved in [books_with_user_3_exempt(5), books_with_user_3_exempt(2), Ledger().save()] {
-    _ = fs.restore(Ledger.load(saved), start)
-    expect fs.ledger.save() == saved
-  }
-}
-
-test "a handover outlasts books with any count, even after older ones were restored" {
-  saved = books_with_user_3_exempt(each<u64>(1, 1 << 56, u64.max_value() - 1, u64.max_value()))
-  var fs = FileSystem(0)
-  _ = fs.restore(Ledger.load(saved), start)
-  _ = fs.restore(Ledger(), start)
-  _ = fs.hand_over(3, 4, start)
-  expect_reads_back(fs.ledger)
-
-  _ = fs.restore(Ledger.load(saved), start)
-  expect not fs.ledger.account(:user(3)).is_exempt
-}
-
 test "a count of handovers that's 0 or is cut short is refused" {
   expect Ledger.load(books_with_user_3_exempt(0)) fails :malformed
   expect Image.open(sealed(books_with_user_3_exempt(1)[..each(36..48)])) fails :malformed

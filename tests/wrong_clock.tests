@@ -1,0 +1,29 @@
+// The steps that README.md gives for mending a deadline that a wrong clock set.
+import quota { Limit, Limits }
+import quota/filesystem { FileSystem }
+import ./helpers { day, deadline, make_file, user }
+
+const soft_10 = Limits { blocks: Limit { soft: 10 } }
+
+test "a deadline from a wrong clock stays, until the soft limit is raised and put back" {
+  wrong = each(day(3650), day(-3650))
+  var fs = FileSystem(1000)
+  if each(true, false) {
+    fs.set_default(:users, soft_10, day(0))
+  } else {
+    fs.set_limits(:user(1), soft_10, day(0))
+  }
+
+  _ = make_file(edit fs, user(1), 12, wrong)
+  account = fs.ledger.account(:user(1))
+  fs.set_limits(:user(1), account.own_limits(), day(1))
+  expect deadline(fs.ledger, 1) == wrong + 7 * 24h
+
+  var raised = account.own_limits()
+  raised.blocks.soft = account.blocks.used
+  fs.set_limits(:user(1), raised, day(1))
+  fs.set_limits(:user(1), account.own_limits(), day(1))
+  expect deadline(fs.ledger, 1) == day(8)
+  expect fs.ledger.account(:user(1)).own_limits() == account.own_limits()
+  expect fs.ledger.account(:user(1)).limits() == soft_10
+}
