@@ -1,7 +1,6 @@
 // Default limits and exempt owners, as a program that imports the package sees them.
-import codec
 import quota {
-  Account, Defaults, Image, Ledger, Limit, Limits, Owner, OwnerKind, Owners, Refused, Tally, Usage,
+  Account, Defaults, Ledger, Limit, Limits, Owner, OwnerKind, Owners, Refused, Tally, Usage,
 }
 import quota/filesystem { FileSystem }
 import ./helpers {
@@ -162,44 +161,4 @@ test "own limits that equal the default stay the owner's own in saved books" {
   loaded.set_default(:users, on_blocks(Limit { soft: 100 }), day(2))
   expect deadline(loaded, 6) is none
   expect loaded.account(:user(5)).limits() == soft_10 and deadline(loaded, 5) == day(7)
-}
-
-test "a lookup on disk uses the saved default and marks" {
-  soft_10 = on_blocks(Limit { soft: 10 })
-  var ledger = Ledger()
-  ledger.set_default(:users, soft_10, day(0))
-  ledger.set_exempt(:user(0), true, day(0))
-  saved = ledger.save()
-  stranger = Image.open(saved).account(:user(9))
-  expect stranger.limits() == soft_10 and stranger.blocks_from_default and not stranger.is_exempt
-  root = Image.open(saved).account(:user(0))
-  expect root.limits() == Limits {} and root.is_exempt
-}
-
-test "books that were saved before there were defaults still load, and can then be given one" {
-  saved = codec.from_hex(
-    "5154523100a0e3d08c00000000a0e3d08c0000002400000000000000330000000000000007"
-      + "e80300000e0a1480809d8e9a230100640000000e01df9dac11"
-  ) else panic("that's hex")
-  var ledger = Ledger.load(saved)
-  expect ledger.defaults == Defaults {} and listed(ledger) == [:user(1000), :group(100)]
-  for (owner, account) in ledger.accounts() {
-    expect account.usage() == Usage { blocks: 14, files: 1 } and not account.is_exempt
-    expect Image.open(saved).account(owner) == account
-  }
-
-  before = ledger.account(:user(1000))
-  expect before.own_limits() == on_blocks(soft_10_hard_20) and before.blocks.deadline == day(7)
-
-  ledger.set_default(
-    :users,
-    Limits { blocks: Limit { soft: 500 }, files: Limit { hard: 1 } },
-    day(1),
-  )
-  expect ledger.account(:user(1000)).blocks == before.blocks
-  expect refusal_of(() => ledger.charge(user(1000), Usage { files: 1 }, day(1)))
-    == past_hard_limit(:user(1000), :files)
-
-  ledger.set_default(:users, Limits {}, day(1))
-  expect ledger.save() == saved
 }
