@@ -5,25 +5,37 @@ import ./saved_books { expect_reads_back, expect_same_in_place }
 
 const longest = Duration.from_seconds(Int.max_value())
 
-type Setting =
+// Drawn owners seldom meet, so :charge_and_limit is there to put a user over a limit.
+type Change =
   | default(OwnerKind, Limits)
-  | limits(Owner, Limits)
   | mark(Owner)
+  | limits(Owner, Limits)
   | charge(Owners, Usage)
+  | charge_and_limit(Owners, Usage, Limits)
 
-test "any books with defaults and marks read back as they were" (
-  settings: List<(Setting, Moment)>,
-) {
-  var ledger = Ledger()
-  for (setting, now) in settings {
-    match setting {
-      :default(kind, limits) => ledger.set_default(kind, limits, now)
-      :limits(owner, limits) => ledger.set_limits(owner, limits, now)
-      :mark(owner) => ledger.set_exempt(owner, true, now)
-      :charge(owners, usage) => ledger.charge(owners, usage, now) catch _ {}  // It may be refused.
+fn apply(edit ledger: Ledger, change: Change, now: Moment) {
+  match change {
+    :default(kind, limits) => ledger.set_default(kind, limits, now)
+    :mark(owner) => ledger.set_exempt(owner, true, now)
+    :limits(owner, limits) => ledger.set_limits(owner, limits, now)
+    :charge(owners, usage) => ledger.charge(owners, usage, now) catch _ {}  // It may be refused.
+    :charge_and_limit(owners, usage, limits) => {
+      ledger.charge(owners, usage, now) catch _ {}
+      ledger.set_limits(:user(owners.user), limits, now)
     }
   }
+}
 
+test "any books read back as they were" (grace: Grace, changes: List<(Change, Moment)>) {
+  // Most lists have a default or a mark, so each is also tried without them.
+  is_first_form = each(false, true)
+  var ledger = Ledger(grace)
+  for (change, now) in changes {
+    if is_first_form and change is :default(_, _) | :mark(_) { continue }
+    apply(edit ledger, change, now)
+  }
+
+  expect ledger.grace == grace
   expect_reads_back(ledger)
 }
 
@@ -35,20 +47,6 @@ test "a default reads back by itself, with the largest and smallest limits" {
     each(Limits { blocks: limit }, Limits { files: limit }),
     start,
   )
-  expect_reads_back(ledger)
-}
-
-test "any books read back as they were" (
-  grace: Grace,
-  entries: List<(Owners, Usage, Limits, Moment)>,
-) {
-  var ledger = Ledger(grace)
-  for (owners, usage, limits, now) in entries {
-    ledger.charge(owners, usage, now) catch _ {}  // A refusal only makes for other books.
-    ledger.set_limits(:user(owners.user), limits, now)
-  }
-
-  expect ledger.grace == grace
   expect_reads_back(ledger)
 }
 
