@@ -1,6 +1,7 @@
 import ./quota { Limit }
 import ./tests/helpers {
-  contents, kib, listed, on_blocks, past_hard_limit, refusal_of, start, usage,
+  contents, deadline, failure_of, kib, listed, on_blocks, past_hard_limit, refusal_of, start, usage,
+  user,
 }
 
 const ann = Owners { user: 1000, group: 100 }
@@ -44,6 +45,36 @@ test "a write that the disk can't hold isn't charged" {
   file = fs.create(ann, start)
   expect fs.write(file, 0, kib(13), start) fails Problem.disk_full
   expect usage(fs.ledger, :user(1000)) == Usage { files: 1 }
+}
+
+test "a write reports the file's size before the disk, and then the user before the group" {
+  var fs = FileSystem(1000)
+  for owner in [Owner.user(1), :group(100)] {
+    fs.set_limits(owner, on_blocks(Limit { hard: 5 }), start)
+  }
+
+  file = fs.create(user(1), start)
+  last_byte = 17_247_252_479
+  expect fs.max_file_size() == last_byte + 1
+  expect failure_of(() => fs.write(file, last_byte, kib(2000), start))
+    == "the file would be too large"
+  expect failure_of(() => fs.write(file, 0, kib(2000), start)) == "the disk is full"
+  expect failure_of(() => fs.write(file, 0, kib(6), start))
+    == "user 1 would pass the hard limit on blocks"
+  expect fs.stat(file)?.size == 0 and fs.stat(file)?.blocks == 0
+}
+
+test "zeros take blocks up to a hard limit below the soft one, and no bytes extend nothing" {
+  var fs = FileSystem(1000)
+  fs.set_limits(:user(1), on_blocks(Limit { soft: 30, hard: 20 }), start)
+  file = fs.create(user(1), start)
+  fs.write(file, 0, List.filled(19 * 1024, u8(0)), start)
+  expect usage(fs.ledger, :user(1)).blocks == 20 and deadline(fs.ledger, 1) is none
+  expect refusal_of(() => fs.write(file, 19 * 1024, "x", start))
+    == past_hard_limit(:user(1), :blocks)
+
+  fs.write(file, 50_000, "", start)
+  expect fs.stat(file)?.size == 19_456
 }
 
 test "holes and bytes that were cut off read as zeros" {

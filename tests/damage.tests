@@ -1,5 +1,7 @@
 // Saved books that are damaged or forged.
 import quota { Image, Ledger }
+import quota/filesystem { FileSystem }
+import ./helpers { failure_of }
 import ./saved_books {
   books_with_user_3_exempt, expect_same_in_place, sample, sample_after_handover,
   sample_with_defaults, sealed, with_user_tree,
@@ -15,6 +17,13 @@ test "a file that's cut short, or has any one bit flipped, is refused" {
     damaged[bit / 8] ^= u8(1) << (bit % 8)
     expect Ledger.load(damaged) fails :bad_checksum
   }
+}
+
+test "a failure tells a file that isn't books from books that are incomplete" {
+  saved = FileSystem(1000).ledger.save()
+  expect failure_of(() => Ledger.load([])) == "this isn't a quota file"
+  expect failure_of(() => Ledger.load(saved[..saved.size - 1]))
+    == "the quota file is damaged or incomplete"
 }
 
 test "a count of handovers that's 0 or is cut short is refused" {

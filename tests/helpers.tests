@@ -45,6 +45,12 @@ pub fn refusal_of<T>(call: fn() -> T fails Refused | Problem) -> Refused? {
   none
 }
 
+// Returns the words of a call's failure, or none if it succeeded.
+pub fn failure_of<T, E: Shown>(call: fn() -> T fails E) -> Text? {
+  _ = call() catch failure { return "{failure}" }
+  none
+}
+
 pub fn past_hard_limit(owner: Owner, resource: Resource) -> Refused {
   Refused { owner, resource, reason: :hard_limit }
 }

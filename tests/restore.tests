@@ -2,8 +2,8 @@
 import quota { Account, Defaults, Grace, Image, Ledger, Limit, Limits, Owner, Refused }
 import quota/filesystem { FileSystem }
 import ./helpers {
-  day, deadline, kib, listed, make_file, on_blocks, out_of_grace, past_hard_limit, refusal_of,
-  start, usage, user,
+  contents, day, deadline, kib, listed, make_file, on_blocks, out_of_grace, past_hard_limit,
+  refusal_of, start, usage, user,
 }
 import ./saved_books { books_with_user_3_exempt, expect_reads_back }
 
@@ -225,4 +225,53 @@ test "a handover outlasts books with any count, even after older ones were resto
 
   _ = fs.restore(Ledger.load(saved), start)
   expect not fs.ledger.account(:user(3)).is_exempt
+}
+
+test "a copy has files of its own, and remembers the earlier handovers and then only its own" {
+  var original = FileSystem(1000)
+  for id in [u32(3), 5] { original.set_exempt(:user(id), true, day(0)) }
+  file = original.create(user(1), day(0))
+  original.write(file, 0, "mine", day(0))
+  saved = original.ledger.save()
+  _ = original.hand_over(3, 4, day(0))
+
+  var copied = copy original
+  copied.write(file, 0, "ours", day(0))
+  _ = copied.hand_over(5, 6, day(0))
+  restore(edit original, saved)
+  restore(edit copied, saved)
+
+  expect contents(original, file) == "mine".bytes and contents(copied, file) == "ours".bytes
+  expect [u32(3), 5].map(id => original.ledger.account(:user(id)).is_exempt) == [false, true]
+  expect [u32(3), 5].map(id => copied.ledger.account(:user(id)).is_exempt) == [false, false]
+}
+
+test "a newcomer is held to the saved default, with a saved grace period from the restore" {
+  var fs = FileSystem(1000)
+  fs.set_default(:users, on_blocks(Limit { soft: 10 }), day(0))
+  saved = fs.ledger.save()
+  _ = fs.hand_over(7, 8, day(0))
+  fs.set_default(:users, Limits {}, day(0))
+  fs.set_grace(Grace { blocks: 24h, files: 24h })
+  _ = make_file(edit fs, user(7), 12, day(1))
+  expect deadline(fs.ledger, 7) is none
+
+  expect fs.restore(Ledger.load(saved), day(5)).size == 2
+  newcomer = fs.ledger.account(:user(7))
+  expect newcomer.blocks.limit == Limit { soft: 10 } and newcomer.blocks_from_default
+  expect newcomer.blocks.deadline == day(12)
+}
+
+test "a number's second handover outlasts books from after its first, until a restart" {
+  var fs = FileSystem(1000), restarted = FileSystem(1000)
+  _ = fs.hand_over(3, 4, day(0))
+  fs.set_limits(:user(3), on_blocks(Limit { hard: 30 }), day(0))
+  saved = fs.ledger.save()
+  _ = fs.hand_over(3, 5, day(0))
+  fs.set_limits(:user(3), on_blocks(Limit { hard: 35 }), day(0))
+
+  restore(edit fs, saved)
+  expect fs.ledger.account(:user(3)).own_limits() == on_blocks(Limit { hard: 35 })
+  restore(edit restarted, saved)
+  expect restarted.ledger.account(:user(3)).own_limits() == on_blocks(Limit { hard: 30 })
 }
