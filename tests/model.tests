@@ -12,26 +12,27 @@ const ids: List<u32> = [0, 0x10, 0xffff_ffff]
 
 data ModelFile { owners: Owners, bytes: List<u8> = [], written: Set<Int> = Set() }
 
-type Model {
-  files: Map<FileId, ModelFile> = Map(),
-  created: List<FileId> = [],
+// What the books hold besides usage.
+data Policy {
   limits: Map<(Owner, Resource), Limit> = Map(),
   defaults: Map<(OwnerKind, Resource), Limit> = Map(),
   exempt: Set<Owner> = Set(),
   deadlines: Map<(Owner, Resource), Moment> = Map(),
   grace: Grace = Grace { blocks: 20s, files: 10s },
+}
+
+type Model {
+  files: Map<FileId, ModelFile> = Map(),
+  created: List<FileId> = [],
+  policy: Policy = Policy {},
   now: Moment = Moment.epoch(),
   shelf: List<Books> = [],
 }
 
-// Saved books, and what the model held when they were saved.
+// Saved books, and the model's policy when they were saved.
 data Books {
   bytes: List<u8>,
-  limits: Map<(Owner, Resource), Limit>,
-  defaults: Map<(OwnerKind, Resource), Limit>,
-  exempt: Set<Owner>,
-  deadlines: Map<(Owner, Resource), Moment>,
-  grace: Grace,
+  policy: Policy,
   // Whether the running file system saved them or was restored from them, and whom it has handed
   // over since.
   is_known: Bool = true,
@@ -77,27 +78,45 @@ fn all_meters() -> List<(Owner, Resource)> {
   all_owners().flat_map(owner => Resource.all.map(resource => (owner, resource)))
 }
 
+// Takes off an owner's limits, mark and deadlines.
+fn Policy.forget(edit self, owner: Owner) {
+  @limits.retain((meter, _) => meter.0 != owner)
+  @deadlines.retain((meter, _) => meter.0 != owner)
+  _ = @exempt.swap_remove(owner)
+}
+
+// Gives an owner the limits, mark and deadlines that they have in another policy.
+fn Policy.take_owner_from(edit self, other: Policy, owner: Owner) {
+  @forget(owner)
+  for meter in Resource.all.map(resource => (owner, resource)) {
+    if other.limits.get(meter) is some(limit) { @limits[meter] = limit }
+    if other.deadlines.get(meter) is some(deadline) { @deadlines[meter] = deadline }
+  }
+
+  if other.exempt.has(owner) { _ = @exempt.add(owner) }
+}
+
 fn Model.has_own_limit(self, owner: Owner, resource: Resource) -> Bool {
-  @limits.get((owner, resource)) is some(given)
+  @policy.limits.get((owner, resource)) is some(given)
     and (given.soft is not none or given.hard is not none)
 }
 
 fn Model.limit(self, owner: Owner, resource: Resource) -> Limit {
-  if @has_own_limit(owner, resource) { return @limits[(owner, resource)] }
-  if @exempt.has(owner) { return Limit {} }
+  if @has_own_limit(owner, resource) { return @policy.limits[(owner, resource)] }
+  if @policy.exempt.has(owner) { return Limit {} }
   kind = if owner is :user(_) { OwnerKind.users } else { OwnerKind.groups }
-  @defaults.get((kind, resource)) else Limit {}
+  @policy.defaults.get((kind, resource)) else Limit {}
 }
 
 fn Model.is_listed(self, owner: Owner) -> Bool {
-  @exempt.has(owner)
+  @policy.exempt.has(owner)
     or Resource.all.any(
       resource => used(@files, owner, resource) > 0 or @has_own_limit(owner, resource)
     )
 }
 
 fn Model.period(self, resource: Resource) -> Duration {
-  if resource is :blocks { @grace.blocks } else { @grace.files }
+  if resource is :blocks { @policy.grace.blocks } else { @policy.grace.files }
 }
 
 // What the spec says of making a file look like this.
@@ -118,7 +137,7 @@ fn Model.judge_all(self, after: Map<FileId, ModelFile>) -> Outcome {
       return :refused(Refused { owner, resource, reason: :hard_limit })
     }
 
-    time_left = if @deadlines.get((owner, resource)) is some(deadline) {
+    time_left = if @policy.deadlines.get((owner, resource)) is some(deadline) {
       deadline - @now
     } else {
       @period(resource)
@@ -135,11 +154,11 @@ fn Model.judge_all(self, after: Map<FileId, ModelFile>) -> Outcome {
 fn Model.update_clocks(edit self) {
   for (owner, resource) in all_meters() {
     if @limit(owner, resource).soft is some(soft) and used(@files, owner, resource) > soft {
-      if not @deadlines.has((owner, resource)) {
-        @deadlines[(owner, resource)] = @now + @period(resource)
+      if not @policy.deadlines.has((owner, resource)) {
+        @policy.deadlines[(owner, resource)] = @now + @period(resource)
       }
     } else {
-      _ = @deadlines.swap_remove((owner, resource))
+      _ = @policy.deadlines.swap_remove((owner, resource))
     }
   }
 }
@@ -228,8 +247,7 @@ fn hand_over(edit fs: FileSystem, edit model: Model, edit rng: Rng) -> Outcome {
 
   expect expected == :done and returned == handed
   model.files = after
-  for resource in Resource.all { _ = model.limits.swap_remove((:user(leaver), resource)) }
-  _ = model.exempt.swap_remove(:user(leaver))
+  model.policy.forget(:user(leaver))
 
   model.shelf.retain(books => books.is_known)  // Nothing is promised of the others from here on.
   for edit books in model.shelf { _ = books.leavers.add(:user(leaver)) }
@@ -237,14 +255,7 @@ fn hand_over(edit fs: FileSystem, edit model: Model, edit rng: Rng) -> Outcome {
 }
 
 fn save(fs: FileSystem, edit model: Model) {
-  model.shelf.push(Books {
-    bytes: fs.ledger.save(),
-    limits: model.limits,
-    defaults: model.defaults,
-    exempt: model.exempt,
-    deadlines: model.deadlines,
-    grace: model.grace,
-  })
+  model.shelf.push(Books { bytes: fs.ledger.save(), policy: model.policy })
 }
 
 // Goes back to any of the saved books, except for the numbers that were handed over since.
@@ -263,17 +274,8 @@ fn restore(edit fs: FileSystem, edit model: Model, edit rng: Rng) {
       == if recorded == counted { [] } else { [(recorded, counted)] }
   }
 
-  model.defaults = books.defaults
-  model.grace = books.grace
-  model.limits.retain(((owner, _), _) => books.leavers.has(owner))
-  model.deadlines.retain(((owner, _), _) => books.leavers.has(owner))
-  model.exempt.retain(owner => books.leavers.has(owner))
-  for meter in all_meters() {
-    if books.leavers.has(meter.0) { continue }
-    if books.limits.get(meter) is some(limit) { model.limits[meter] = limit }
-    if books.deadlines.get(meter) is some(deadline) { model.deadlines[meter] = deadline }
-    if books.exempt.has(meter.0) { _ = model.exempt.add(meter.0) }
-  }
+  live = replace(edit model.policy, books.policy)
+  for leaver in books.leavers { model.policy.take_owner_from(live, leaver) }
 }
 
 // Puts the files on a new file system, which knows none of the saved books, and restores some.
@@ -324,23 +326,27 @@ fn truncate(edit fs: FileSystem, edit model: Model, edit rng: Rng, id: FileId) {
 
 fn set_limits(edit fs: FileSystem, edit model: Model, owner: Owner, limits: Limits) {
   fs.set_limits(owner, limits, model.now)
-  model.limits[(owner, :blocks)] = limits.blocks
-  model.limits[(owner, :files)] = limits.files
+  model.policy.limits[(owner, :blocks)] = limits.blocks
+  model.policy.limits[(owner, :files)] = limits.files
 }
 
 fn set_default(edit fs: FileSystem, edit model: Model, edit rng: Rng) {
   kind = OwnerKind.all[rng.below(2)]
   limits = any_limits(edit rng)
   fs.set_default(kind, limits, model.now)
-  model.defaults[(kind, :blocks)] = limits.blocks
-  model.defaults[(kind, :files)] = limits.files
+  model.policy.defaults[(kind, :blocks)] = limits.blocks
+  model.policy.defaults[(kind, :files)] = limits.files
 }
 
 fn set_exempt(edit fs: FileSystem, edit model: Model, edit rng: Rng) {
   owner = any_owner(edit rng)
   is_exempt = rng.below(3) == 0
   fs.set_exempt(owner, is_exempt, model.now)
-  if is_exempt { _ = model.exempt.add(owner) } else { _ = model.exempt.swap_remove(owner) }
+  if is_exempt {
+    _ = model.policy.exempt.add(owner)
+  } else {
+    _ = model.policy.exempt.swap_remove(owner)
+  }
 }
 
 fn take_step(
@@ -383,8 +389,8 @@ fn take_step(
     }
     16..=17 => set_limits(edit fs, edit model, any_owner(edit rng), any_limits(edit rng))
     18 => {
-      model.grace = Grace { blocks: rng.below(3) * 10s, files: rng.below(3) * 10s }
-      fs.set_grace(model.grace)
+      model.policy.grace = Grace { blocks: rng.below(3) * 10s, files: rng.below(3) * 10s }
+      fs.set_grace(model.policy.grace)
     }
     19 => return hand_over(edit fs, edit model, edit rng)
     else => expect fs.restore(Ledger.load(fs.ledger.save()), model.now).is_empty()
@@ -400,15 +406,16 @@ fn expect_same(fs: FileSystem, model: Model) {
     meter = if resource is :blocks { account.blocks } else { account.files }
     expect meter.used == used(model.files, owner, resource)
     expect meter.limit == model.limit(owner, resource)
-    expect meter.deadline == model.deadlines.get((owner, resource))
-    expect account.is_exempt == model.exempt.has(owner)
+    expect meter.deadline == model.policy.deadlines.get((owner, resource))
+    expect account.is_exempt == model.policy.exempt.has(owner)
     from_default = if resource is :blocks {
       account.blocks_from_default
     } else {
       account.files_from_default
     }
 
-    expect from_default == not (model.has_own_limit(owner, resource) or model.exempt.has(owner))
+    expect from_default
+      == not (model.has_own_limit(owner, resource) or model.policy.exempt.has(owner))
   }
 
   expect fs.ledger.accounts().map(((owner, _)) => owner)
@@ -425,7 +432,7 @@ fn expect_same(fs: FileSystem, model: Model) {
 // Returns the outcomes that came up.
 fn run_history(seed: u64, steps: Size, uses_defaults: Bool) -> List<Outcome> {
   var model = Model {}, rng = random.new(seed)
-  var fs = FileSystem(disk_blocks, block_size, model.grace)
+  var fs = FileSystem(disk_blocks, block_size, model.policy.grace)
   List.filled_by(steps, _ => {
     outcome = take_step(edit fs, edit model, edit rng, uses_defaults)
     model.update_clocks()
