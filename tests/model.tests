@@ -1,6 +1,6 @@
 // Runs random histories on the file system and on a slow model of the spec. The model keeps no
 // totals: it tries each change on a copy of its files, and counts everything before and after.
-import quota { Grace, Ledger, Limit, Limits, Owner, OwnerKind, Owners, Refused, Resource }
+import quota { Grace, Ledger, Limit, Limits, Mismatch, Owner, OwnerKind, Owners, Refused, Resource }
 import random { Rng }
 import quota/filesystem { FileId, FileSystem, Problem }
 
@@ -9,6 +9,10 @@ const block_size = 16
 const max_size = 96 * block_size
 const disk_blocks = 70
 const ids: List<u32> = [0, 0x10, 0xffff_ffff]
+
+// A new file has to be judged before `create` gives it an id. No real id is negative, so this one
+// stands in for it without replacing another file.
+const unissued_id = FileId(-1)
 
 data ModelFile { owners: Owners, bytes: List<u8> = [], written: Set<Int> = Set() }
 
@@ -173,6 +177,10 @@ fn any_owner(edit rng: Rng) -> Owner {
   if rng.below(2) == 0 { :user(any_id(edit rng)) } else { :group(any_id(edit rng)) }
 }
 
+fn any_file(model: Model, edit rng: Rng) -> FileId {
+  model.files.keys()[rng.below(model.files.size)]
+}
+
 fn any_limits(edit rng: Rng) -> Limits {
   Limits { blocks: any_limit(edit rng, 40), files: any_limit(edit rng, 4) }
 }
@@ -186,7 +194,7 @@ fn any_limit(edit rng: Rng, scale: Int) -> Limit {
 
 fn create(edit fs: FileSystem, edit model: Model, edit rng: Rng) -> Outcome {
   file = ModelFile { owners: any_owners(edit rng) }
-  expected = model.judge(FileId(-1), file)
+  expected = model.judge(unissued_id, file)
   id = fs.create(file.owners, model.now) catch refused {
     expect expected == :refused(refused)
     return expected
@@ -198,7 +206,8 @@ fn create(edit fs: FileSystem, edit model: Model, edit rng: Rng) -> Outcome {
   expected
 }
 
-fn write(edit fs: FileSystem, edit model: Model, edit rng: Rng, id: FileId) -> Outcome {
+fn write(edit fs: FileSystem, edit model: Model, edit rng: Rng) -> Outcome {
+  id = any_file(model, edit rng)
   offset = rng.below(if rng.below(2) == 0 { max_size } else { max_size / 3 })
   bytes =
     List.filled_by(rng.below(if rng.below(2) == 0 { 200 } else { 20 }), _ => u8(1 + rng.below(255)))
@@ -220,7 +229,8 @@ fn write(edit fs: FileSystem, edit model: Model, edit rng: Rng, id: FileId) -> O
   expected
 }
 
-fn change_owners(edit fs: FileSystem, edit model: Model, edit rng: Rng, id: FileId) -> Outcome {
+fn change_owners(edit fs: FileSystem, edit model: Model, edit rng: Rng) -> Outcome {
+  id = any_file(model, edit rng)
   file = ModelFile { ..model.files[id], owners: any_owners(edit rng) }
   expected = model.judge(id, file)
   expect outcome_of(() => fs.change_owners(id, file.owners, model.now)) == expected
@@ -254,15 +264,12 @@ fn hand_over(edit fs: FileSystem, edit model: Model, edit rng: Rng) -> Outcome {
   expected
 }
 
-fn save(fs: FileSystem, edit model: Model) {
-  model.shelf.push(Books { bytes: fs.ledger.save(), policy: model.policy })
+fn save(fs: FileSystem, model: Model) -> Books {
+  Books { bytes: fs.ledger.save(), policy: model.policy }
 }
 
-// Goes back to any of the saved books, except for the numbers that were handed over since.
-fn restore(edit fs: FileSystem, edit model: Model, edit rng: Rng) {
-  at = rng.below(model.shelf.size)
-  model.shelf[at].is_known = true
-  books = model.shelf[at]
+// Goes back to saved books, except for the numbers that were handed over since.
+fn restore(edit fs: FileSystem, edit model: Model, books: Books) -> List<Mismatch> {
   ledger = Ledger.load(books.bytes)
   corrections = fs.restore(ledger, model.now)
   for owner in all_owners() {
@@ -276,6 +283,19 @@ fn restore(edit fs: FileSystem, edit model: Model, edit rng: Rng) {
 
   live = replace(edit model.policy, books.policy)
   for leaver in books.leavers { model.policy.take_owner_from(live, leaver) }
+  corrections
+}
+
+fn restore_earlier(edit fs: FileSystem, edit model: Model, edit rng: Rng) {
+  at = rng.below(model.shelf.size)
+  model.shelf[at].is_known = true
+  books = model.shelf[at]
+  _ = restore(edit fs, edit model, books)
+}
+
+fn restore_current(edit fs: FileSystem, edit model: Model) {
+  books = save(fs, model)
+  expect restore(edit fs, edit model, books).is_empty()
 }
 
 // Puts the files on a new file system, which knows none of the saved books, and restores some.
@@ -301,7 +321,7 @@ fn restart(edit fs: FileSystem, edit model: Model, edit rng: Rng) {
     books.leavers = Set()
   }
 
-  restore(edit fs, edit model, edit rng)
+  restore_earlier(edit fs, edit model, edit rng)
 }
 
 fn outcome_of(call: fn() fails Refused | Problem) -> Outcome {
@@ -315,13 +335,25 @@ fn outcome_of(call: fn() fails Refused | Problem) -> Outcome {
   :done
 }
 
-fn truncate(edit fs: FileSystem, edit model: Model, edit rng: Rng, id: FileId) {
+fn truncate(edit fs: FileSystem, edit model: Model, edit rng: Rng) {
+  id = any_file(model, edit rng)
   size = rng.below(max_size + 1)
   fs.truncate(id, size)
   edit file = model.files[id]
   file.bytes.truncate(size)
   file.bytes.grow_to(size, 0)
   file.written.retain(index => index * block_size < size)
+}
+
+fn remove(edit fs: FileSystem, edit model: Model, edit rng: Rng) {
+  id = any_file(model, edit rng)
+  fs.remove(id)
+  _ = model.files.swap_remove(id)
+}
+
+fn set_grace(edit fs: FileSystem, edit model: Model, edit rng: Rng) {
+  model.policy.grace = Grace { blocks: rng.below(3) * 10s, files: rng.below(3) * 10s }
+  fs.set_grace(model.policy.grace)
 }
 
 fn set_limits(edit fs: FileSystem, edit model: Model, owner: Owner, limits: Limits) {
@@ -349,51 +381,58 @@ fn set_exempt(edit fs: FileSystem, edit model: Model, edit rng: Rng) {
   }
 }
 
-fn take_step(
-  edit fs: FileSystem,
-  edit model: Model,
-  edit rng: Rng,
-  uses_defaults: Bool,
-) -> Outcome {
-  // These don't wait for there to be a file, or a default that allows none would last forever.
-  if uses_defaults and rng.below(6) == 0 {
-    match rng.below(4) {
-      0 => set_default(edit fs, edit model, edit rng)
-      1 => set_exempt(edit fs, edit model, edit rng)
-      else => set_limits(edit fs, edit model, any_owner(edit rng), Limits {})
-    }
+// What a history has to have before it can take a step.
+type Need = nothing | file | books | defaults
 
-    return :done
+// Each step is drawn in proportion to its weight.
+table Step        | weight: Size | needs: Need {
+  create          | 24           | :nothing
+  write           | 56           | :file
+  change_owners   | 24           | :file
+  truncate        | 8            | :file
+  remove          | 16           | :file
+  hand_over       | 8            | :nothing
+  set_limits      | 16           | :nothing
+  set_grace       | 8            | :nothing
+  set_default     | 10           | :defaults
+  set_exempt      | 10           | :defaults
+  clear_limits    | 19           | :defaults
+  save            | 9            | :nothing
+  restore_earlier | 12           | :books
+  restore_current | 8            | :nothing
+  restart         | 3            | :books
+}
+
+// A step that lacks its file or its books makes those instead.
+fn any_step(model: Model, edit rng: Rng, uses_defaults: Bool) -> Step {
+  steps = Step.all
+    .filter(step => uses_defaults or step.needs is not :defaults)
+    .flat_map(step => List.filled(step.weight, step))
+  step = steps[rng.below(steps.size)]
+  match step.needs {
+    :file if model.files.is_empty() => :create
+    :books if model.shelf.is_empty() => :save
+    else => step
   }
+}
 
-  if rng.below(8) == 0 {
-    match if model.shelf.is_empty() { 0 } else { rng.below(8) } {
-      0..=2 => save(fs, edit model)
-      3..=6 => restore(edit fs, edit model, edit rng)
-      else => restart(edit fs, edit model, edit rng)
-    }
-
-    return :done
-  }
-
-  if model.files.is_empty() { return create(edit fs, edit model, edit rng) }
-  id = model.files.keys()[rng.below(model.files.size)]
-  match rng.below(21) {
-    0..=2 => return create(edit fs, edit model, edit rng)
-    3..=9 => return write(edit fs, edit model, edit rng, id)
-    10..=12 => return change_owners(edit fs, edit model, edit rng, id)
-    13 => truncate(edit fs, edit model, edit rng, id)
-    14..=15 => {
-      fs.remove(id)
-      _ = model.files.swap_remove(id)
-    }
-    16..=17 => set_limits(edit fs, edit model, any_owner(edit rng), any_limits(edit rng))
-    18 => {
-      model.policy.grace = Grace { blocks: rng.below(3) * 10s, files: rng.below(3) * 10s }
-      fs.set_grace(model.policy.grace)
-    }
-    19 => return hand_over(edit fs, edit model, edit rng)
-    else => expect fs.restore(Ledger.load(fs.ledger.save()), model.now).is_empty()
+fn take_step(edit fs: FileSystem, edit model: Model, edit rng: Rng, step: Step) -> Outcome {
+  match step {
+    :create => return create(edit fs, edit model, edit rng)
+    :write => return write(edit fs, edit model, edit rng)
+    :change_owners => return change_owners(edit fs, edit model, edit rng)
+    :truncate => truncate(edit fs, edit model, edit rng)
+    :remove => remove(edit fs, edit model, edit rng)
+    :hand_over => return hand_over(edit fs, edit model, edit rng)
+    :set_limits => set_limits(edit fs, edit model, any_owner(edit rng), any_limits(edit rng))
+    :set_grace => set_grace(edit fs, edit model, edit rng)
+    :set_default => set_default(edit fs, edit model, edit rng)
+    :set_exempt => set_exempt(edit fs, edit model, edit rng)
+    :clear_limits => set_limits(edit fs, edit model, any_owner(edit rng), Limits {})
+    :save => model.shelf.push(save(fs, model))
+    :restore_earlier => restore_earlier(edit fs, edit model, edit rng)
+    :restore_current => restore_current(edit fs, edit model)
+    :restart => restart(edit fs, edit model, edit rng)
   }
 
   :done
@@ -434,7 +473,8 @@ fn run_history(seed: u64, steps: Size, uses_defaults: Bool) -> List<Outcome> {
   var model = Model {}, rng = random.new(seed)
   var fs = FileSystem(disk_blocks, block_size, model.policy.grace)
   List.filled_by(steps, _ => {
-    outcome = take_step(edit fs, edit model, edit rng, uses_defaults)
+    step = any_step(model, edit rng, uses_defaults)
+    outcome = take_step(edit fs, edit model, edit rng, step)
     model.update_clocks()
     expect_same(fs, model)
     model.now += (rng.below(4) - 1) * 2s  // The clock sometimes stands still, or goes back.
