@@ -1,32 +1,56 @@
 // The books on disk. nodes.stet describes the defaults and the trees' nodes.
 //
-//   4 bytes   "QTR1", "QTR2" or "QTR3"
+//   4 bytes   the magic, which says what Form the books have
 //   16 bytes  the grace periods for blocks and for files, in microseconds
 //   16 bytes  the offsets of the roots of the users' tree and the groups', or 0 if a tree is empty
-//   8 bytes   only in QTR3, the books' generation, which each handover advances
-//   any size  only in QTR2 and QTR3, the users' default and then the groups'
+//   8 bytes   the count of handovers, if the form has it
+//   any size  the users' default and then the groups', if the form has defaults
 //   any size  the users' nodes, and then the groups'
 //   4 bytes   the CRC-32 of all that comes before
-//
-// Books are QTR3 exactly when their generation isn't 0. Otherwise they're QTR2 exactly when they
-// have a default or a mark. So each set of books has one form, and an older program refuses those
-// that it would misread.
 import crc
 import ./account { Account, Defaults, Grace, Owner }
 import ./digits { digit_count }
 import ./meter { GracePeriod }
 import ./nodes { Record }
 
-const magic_1 = "QTR1"
-const magic_2 = "QTR2"
-const magic_3 = "QTR3"
 const block_grace_at = 4
 const file_grace_at = 12
 const user_root_at = 20
 const group_root_at = 28
 const fixed_header_size = 36
+const handover_count_size = 8
 const checksum_size = 4
 const no_root = 0
+
+// A form that has defaults can have marks too.
+table Form       | magic: Str | has_defaults: Bool | has_handover_count: Bool {
+  plain          | "QTR1"     | false              | false
+  with_defaults  | "QTR2"     | true               | false
+  with_handovers | "QTR3"     | true               | true
+}
+
+// Books take the earliest form that can hold them. So each set of books has one form, and an older
+// program refuses just those that it would misread.
+fn Form.to_hold(
+  defaults: Defaults,
+  handover_count: u64,
+  users: [Record],
+  groups: [Record],
+) -> Form {
+  if handover_count != 0 {
+    :with_handovers
+  } else if defaults != Defaults {} or has_marks(users) or has_marks(groups) {
+    :with_defaults
+  } else {
+    :plain
+  }
+}
+
+fn has_marks(records: [Record]) -> Bool { records.any(record => record.value.is_exempt) }
+
+fn Form.of_saved(bytes: [u8]) -> Form? {
+  Form.all.first_where(form => bytes.starts_with(form.magic))
+}
 
 // With :malformed, the checksum is right but the contents are impossible.
 pub type Damaged = not_a_ledger | bad_checksum | malformed
@@ -45,24 +69,17 @@ pub Damaged is Shown {
 pub fn write(
   grace: Grace,
   defaults: Defaults,
-  generation: u64,
+  handover_count: u64,
   users: [Record],
   groups: [Record],
 ) -> List<u8> {
-  magic = if generation != 0 {
-    magic_3
-  } else if defaults != Defaults {} or has_marks(users) or has_marks(groups) {
-    magic_2
-  } else {
-    magic_1
-  }
-
+  form = Form.to_hold(defaults, handover_count, users, groups)
   var out = List.filled(fixed_header_size, u8(0))
-  out[..magic.size].copy_from(magic)
+  out[..form.magic.size].copy_from(form.magic)
   out.store_le64(block_grace_at, u64(grace.blocks.micros()))
   out.store_le64(file_grace_at, u64(grace.files.micros()))
-  if magic == magic_3 { out.put_le64(generation) }
-  if magic != magic_1 {
+  if form.has_handover_count { out.put_le64(handover_count) }
+  if form.has_defaults {
     nodes.write_default(defaults.users, edit out)
     nodes.write_default(defaults.groups, edit out)
   }
@@ -72,8 +89,6 @@ pub fn write(
   out.put_le32(crc.crc32(0, out))
   out
 }
-
-fn has_marks(records: [Record]) -> Bool { records.any(record => record.value.is_exempt) }
 
 fn write_tree(records: [Record], root_at: Size, edit out: List<u8>) {
   root = if records.is_empty() { no_root } else { nodes.write_tree(records, edit out) }
@@ -85,6 +100,7 @@ pub type Image {
   body: [u8],
   pub readonly grace: Grace,
   pub readonly defaults: Defaults,
+  // The books' count of handovers. Importers read it by this name.
   pub readonly generation: u64,
   header_size: Size,
   user_root: Size,
@@ -95,21 +111,21 @@ pub type Image {
 pub fn Image.open(bytes: [u8]) -> Image fails Damaged {
   claim never panics
 
-  if not [magic_1, magic_2, magic_3].any(magic => bytes.starts_with(magic)) { fail :not_a_ledger }
+  form = Form.of_saved(bytes) else fail :not_a_ledger
   if bytes.size < fixed_header_size + checksum_size { fail :bad_checksum }
   body = bytes[..bytes.size - checksum_size]
   if crc.crc32(0, body) != bytes.load_le32(body.size) { fail :bad_checksum }
-  read_header(body) else fail :malformed
+  read_header(body, form) else fail :malformed
 }
 
-fn read_header(body: [u8]) -> Image? {
-  var at: Int = fixed_header_size, defaults = Defaults {}, generation = u64(0)
-  if body.starts_with(magic_3) {
-    generation = try body.le64(at)
-    at += 8
+fn read_header(body: [u8], form: Form) -> Image? {
+  var at: Int = fixed_header_size, defaults = Defaults {}, handover_count = u64(0)
+  if form.has_handover_count {
+    handover_count = try body.le64(at)
+    at += handover_count_size
   }
 
-  if not body.starts_with(magic_1) {
+  if form.has_defaults {
     defaults.users = try nodes.read_default(body, edit at)
     defaults.groups = try nodes.read_default(body, edit at)
   }
@@ -121,7 +137,7 @@ fn read_header(body: [u8]) -> Image? {
       files: try read_period(body, file_grace_at),
     },
     defaults,
-    generation,
+    generation: handover_count,
     header_size: try Size.of(at),
     user_root: try Size.of(try body.le64(user_root_at)),
     group_root: try Size.of(try body.le64(group_root_at)),
