@@ -106,17 +106,8 @@ pub fn FileSystem.max_file_size(self) -> Size { block_map.max_blocks(@device) * 
 pub fn FileSystem.stat(self, id: FileId) -> File? { try @files.get(id) }
 
 pub fn FileSystem.set_limits(edit self, owner: Owner, limits: Limits, now: Moment) {
-  claim @ledger.grace == old @ledger.grace and @ledger.defaults == old @ledger.defaults
-  claim every each: Owner {
-    before = (old @ledger).account(each)
-    if each == owner {
-      @ledger.account(each).own_limits() == limits
-        and @ledger.account(each).is_exempt == before.is_exempt
-        and @ledger.account(each).keeps_time(before, @ledger.grace, now)
-    } else {
-      @ledger.account(each) == before
-    }
-  }
+  claim @ledger.account(owner).own_limits() == limits
+  claim @ledger.has_only_new_limits(old @ledger, owner, now)
 
   @ledger.set_limits(owner, limits, now)
 }

@@ -87,17 +87,10 @@ pub fn Ledger.accounts(self) -> List<(Owner, Account)> {
 // soft limit, their grace starts now. If they were over it already, their deadline stays. A
 // resource that's given neither limit follows the default.
 pub fn Ledger.set_limits(edit self, owner: Owner, limits: Limits, now: Moment) {
-  spec before = (old self).account(owner)
-  claim @account(owner).usage() == before.usage() and @account(owner).own_limits() == limits
-  claim @account(owner).is_exempt == before.is_exempt
-  claim @account(owner).keeps_time(before, @grace, now)
-  claim every other: Owner {
-    other == owner or @account(other) == (old self).account(other)
-  }
+  claim @account(owner).own_limits() == limits
+  claim @has_only_new_limits(old self, owner, now)
 
-  current = @account(owner)
-  default = @defaults.of(owner.kind())
-  @store(owner, current.with_terms(limits, current.is_exempt, default, @grace, now))
+  @change_terms(owner, now, own: limits)
 }
 
 // Marks an owner as following no default, or takes the mark off. Any limits of their own still
@@ -106,9 +99,27 @@ pub fn Ledger.set_exempt(edit self, owner: Owner, is_exempt: Bool, now: Moment) 
   claim @account(owner).is_exempt == is_exempt
   claim @has_only_new_mark(old self, owner, now)
 
+  @change_terms(owner, now, is_exempt: is_exempt)
+}
+
+// Changes whichever of an owner's terms are given, and keeps the other.
+fn Ledger.change_terms(
+  edit self,
+  owner: Owner,
+  now: Moment,
+  own: Limits? = none,
+  is_exempt: Bool? = none,
+) {
   current = @account(owner)
-  default = @defaults.of(owner.kind())
-  @store(owner, current.with_terms(current.own_limits(), is_exempt, default, @grace, now))
+  changed = current.with_terms(
+    own else current.own_limits(),
+    is_exempt else current.is_exempt,
+    @defaults.of(owner.kind()),
+    @grace,
+    now,
+  )
+
+  @store(owner, changed)
 }
 
 // Takes over an owner's account from other books, and holds it to these books' default.
@@ -118,9 +129,7 @@ internal fn Ledger.carry_over(edit self, owner: Owner, from: Ledger, now: Moment
     other == owner or @account(other) == (old self).account(other)
   }
 
-  kept = from.account(owner)
-  default = @defaults.of(owner.kind())
-  @store(owner, kept.with_terms(kept.own_limits(), kept.is_exempt, default, @grace, now))
+  @store(owner, held_to_default(from.account(owner), @defaults.of(owner.kind()), @grace, now))
 }
 
 // Replaces the default for users or for groups. It acts at once on all who follow it, as setting
@@ -145,9 +154,12 @@ pub fn Ledger.set_default(edit self, kind: OwnerKind, limits: Limits, now: Momen
 fn apply_default(edit accounts: Tree<Account>, default: Limits, grace: Grace, now: Moment) {
   proved require accounts.is_valid()
 
-  accounts.map_values(
-    stored => stored.with_terms(stored.own_limits(), stored.is_exempt, default, grace, now)
-  )
+  accounts.map_values(stored => held_to_default(stored, default, grace, now))
+}
+
+// Returns an account with the same terms, under another default.
+fn held_to_default(stored: Account, default: Limits, grace: Grace, now: Moment) -> Account {
+  stored.with_terms(stored.own_limits(), stored.is_exempt, default, grace, now)
 }
 
 // Sets the length of the grace periods that start from now on.
@@ -454,6 +466,17 @@ pub spec fn Ledger.has_only_new_default(
       @account(owner) == before.account(owner)
     }
   }
+}
+
+// Whether a change of one owner's limits has kept their usage and mark, moved no deadline, and
+// touched nobody else.
+pub spec fn Ledger.has_only_new_limits(self, before: Ledger, owner: Owner, now: Moment) -> Bool {
+  @grace == before.grace
+    and @defaults == before.defaults
+    and @account(owner).usage() == before.account(owner).usage()
+    and @account(owner).is_exempt == before.account(owner).is_exempt
+    and @account(owner).keeps_time(before.account(owner), @grace, now)
+    and every other: Owner { other == owner or @account(other) == before.account(other) }
 }
 
 // Whether a change of one owner's mark has kept their usage and own limits, moved no deadline, and
