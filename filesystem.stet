@@ -147,7 +147,7 @@ pub fn FileSystem.create(edit self, owners: Owners, now: Moment) -> FileId fails
       and @changes_only(result, old self)
   }
 
-  claim @ledger.is_fair_after(old @ledger, now) and @ledger.keeps_terms(old @ledger, now)
+  claim @ledger.is_fair_after(old @ledger, now) and @ledger.keeps_policy(old @ledger, now)
 
   @ledger.charge(owners, Usage { files: 1 }, now)
   id = FileId(@next_id)
@@ -165,7 +165,7 @@ pub fn FileSystem.write(edit self, id: FileId, offset: Size, bytes: [u8], now: M
   claim succeeds == (old self).allows_write(id, offset, bytes.size, now)
   claim if fails { identical(self, old self) }
   claim @changes_only(id, old self) and @stat(id)?.owners == (old self).stat(id)?.owners
-  claim @ledger.is_fair_after(old @ledger, now) and @ledger.keeps_terms(old @ledger, now)
+  claim @ledger.is_fair_after(old @ledger, now) and @ledger.keeps_policy(old @ledger, now)
   claim before Disk.allocate(_) { Ledger.charge returned _ }
 
   max_size = @max_file_size()
@@ -247,7 +247,7 @@ pub fn FileSystem.change_owners(edit self, id: FileId, owners: Owners, now: Mome
   claim if fails { identical(self, old self) }
   claim if succeeds { @files.get(id) is some(given) and given.owners == owners }
   claim @changes_only(id, old self) and @stat(id)?.blocks == (old self).stat(id)?.blocks
-  claim @ledger.is_fair_after(old @ledger, now) and @ledger.keeps_terms(old @ledger, now)
+  claim @ledger.is_fair_after(old @ledger, now) and @ledger.keeps_policy(old @ledger, now)
   claim books_are_wrong never called
 
   spec files = old @files
@@ -383,7 +383,7 @@ pub fn FileSystem.restore(edit self, take ledger: Ledger, now: Moment) -> List<M
     if (old self).is_handed_over_since(owner, ledger) {
       @ledger.account(owner).keeps_its_own((old @ledger).account(owner), ledger.grace, now)
     } else {
-      @ledger.account(owner).has_terms_of(ledger.account(owner))
+      @ledger.account(owner).is_bound_like(ledger.account(owner))
         and @ledger.account(owner).keeps_time(ledger.account(owner), ledger.grace, now)
     }
   }

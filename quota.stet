@@ -329,7 +329,7 @@ pub fn Ledger.repair(edit self, count: Tally, now: Moment) -> List<Mismatch> {
   claim every owner: Owner {
     before = (old self).account(owner)
     @account(owner).usage() == count.usage(owner)
-      and @account(owner).has_terms_of(before)
+      and @account(owner).is_bound_like(before)
       and @account(owner).keeps_time(before, @grace, now)
   }
 
@@ -339,7 +339,7 @@ pub fn Ledger.repair(edit self, count: Tally, now: Moment) -> List<Mismatch> {
       before = (old self).account(owner)
       if mismatches[..done].any(each => each.owner == owner) {
         @account(owner).usage() == count.usage(owner)
-          and @account(owner).has_terms_of(before)
+          and @account(owner).is_bound_like(before)
           and @account(owner).keeps_time(before, @grace, now)
       } else {
         @account(owner) == before
@@ -435,9 +435,9 @@ pub spec fn Ledger.is_fair_after(self, before: Ledger, now: Moment) -> Bool {
 
 // Whether these books have the limits, defaults, marks and grace periods of earlier ones, and each
 // deadline is the one that was running there, or else a whole grace period from now.
-pub spec fn Ledger.keeps_terms(self, before: Ledger, now: Moment) -> Bool {
+pub spec fn Ledger.keeps_policy(self, before: Ledger, now: Moment) -> Bool {
   @grace == before.grace and @defaults == before.defaults and every owner: Owner {
-    @account(owner).has_terms_of(before.account(owner))
+    @account(owner).is_bound_like(before.account(owner))
       and @account(owner).keeps_time(before.account(owner), @grace, now)
   }
 }
@@ -446,7 +446,7 @@ pub spec fn Ledger.keeps_terms(self, before: Ledger, now: Moment) -> Bool {
 // nobody has grown or has a deadline that they didn't have there.
 pub spec fn Ledger.has_only_shrunk(self, before: Ledger) -> Bool {
   @grace == before.grace and @defaults == before.defaults and every owner: Owner {
-    @account(owner).has_terms_of(before.account(owner))
+    @account(owner).is_bound_like(before.account(owner))
       and @account(owner).blocks.has_only_shrunk(before.account(owner).blocks)
       and @account(owner).files.has_only_shrunk(before.account(owner).files)
   }
@@ -528,4 +528,9 @@ spec fn are_under(accounts: Tree<Account>, default: Limits) -> Bool {
   every id: u32 {
     if accounts.get(id) is some(stored) { stored.is_under(default) }
   }
+}
+
+// The earlier name of `keeps_policy`, which importers' claims may still use.
+pub spec fn Ledger.keeps_terms(self, before: Ledger, now: Moment) -> Bool {
+  @keeps_policy(before, now)
 }

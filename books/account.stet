@@ -1,4 +1,7 @@
 // One owner's record: a meter for blocks and a meter for files.
+//
+// An owner's terms are their own limits and their mark. The limits in force follow from those and
+// the default.
 
 must not panic
 
@@ -149,8 +152,8 @@ pub fn Account.updated(self, usage: Usage, limits: Limits, grace: Grace, now: Mo
   }
 }
 
-// Returns the account with these limits of its own and this mark, and with the default's limits
-// wherever it then follows the default.
+// Returns the account with these terms, and with the default's limits wherever it then follows the
+// default.
 pub fn Account.with_terms(
   self,
   own: Limits,
@@ -192,17 +195,17 @@ pub spec fn Account.is_under(self, default: Limits) -> Bool {
     and @files.limit == (if @files_from_default { default.files } else { own.files })
 }
 
-// Whether this has an earlier account's limits, from the same source, and its mark.
-pub spec fn Account.has_terms_of(self, before: Account) -> Bool {
+// Whether this has an earlier account's limits in force, from the same source, and its mark.
+pub spec fn Account.is_bound_like(self, before: Account) -> Bool {
   @limits() == before.limits()
     and @blocks_from_default == before.blocks_from_default
     and @files_from_default == before.files_from_default
     and @is_exempt == before.is_exempt
 }
 
-// Whether this is what a change of default may make of an earlier account: the same usage, own
-// limits and mark, no deadline moved, and nothing else changed for a resource that doesn't follow
-// it.
+// Whether this is an earlier account that has at most come under another default: the same usage
+// and terms, no deadline moved, and nothing else changed for a resource that doesn't follow the
+// default. A new default does that to each owner, and a restore does it to a newcomer.
 pub spec fn Account.keeps_its_own(self, before: Account, grace: Grace, now: Moment) -> Bool {
   @usage() == before.usage()
     and @own_limits() == before.own_limits()
@@ -243,7 +246,7 @@ pub spec fn Account.has_gained(
   now: Moment,
 ) -> Bool {
   @usage().is_sum_of(before.usage(), amount)
-    and @has_terms_of(before)
+    and @is_bound_like(before)
     and @keeps_time(before, grace, now)
 }
 
@@ -251,7 +254,7 @@ pub spec fn Account.has_gained(
 // deadline.
 pub spec fn Account.has_lost(self, before: Account, amount: Usage) -> Bool {
   before.usage().is_sum_of(@usage(), amount)
-    and @has_terms_of(before)
+    and @is_bound_like(before)
     and (@blocks.deadline is none or @blocks.deadline == before.blocks.deadline)
     and (@files.deadline is none or @files.deadline == before.files.deadline)
 }
@@ -299,3 +302,6 @@ pub proof fn default_binds_as_own_limits(
   claim follower.blocks == twin.blocks and follower.files == twin.files
   claim follower.refusal(owner, amount, grace, later) == twin.refusal(owner, amount, grace, later)
 }
+
+// The earlier name of `is_bound_like`, which importers' claims may still use.
+pub spec fn Account.has_terms_of(self, before: Account) -> Bool { @is_bound_like(before) }
