@@ -308,16 +308,8 @@ pub fn FileSystem.hand_over(edit self, leaver: u32, successor: u32, now: Moment)
 
   if leaver == successor { return [] }
 
-  // This is the only step that can be refused, so it comes first. A transfer doesn't touch a group
-  // that stays the same, so any group will do.
-  from = Owners { user: leaver, group: 0 }
-  to = Owners { user: successor, group: 0 }
-  @ledger.transfer(from, to, @ledger.account(:user(leaver)).usage(), now) catch NotCharged(_) {
-    books_are_wrong()
-  }
-
-  @ledger.set_limits(:user(leaver), Limits {}, now)
-  @ledger.set_exempt(:user(leaver), false, now)
+  // This is the only step that can be refused, so it comes first.
+  @ledger.hand_over(leaver, successor, now)
 
   // Only forged books can use up the generations. All books then count as earlier than this
   // handover, where wrapping around would make the leaver's count as later.

@@ -280,6 +280,16 @@ fn Ledger.store_move(edit self, move: Move) {
   @store(move.to, move.taker)
 }
 
+// Moves all of a leaver's charge to another user, and leaves them the account of a new user. The
+// files keep their groups, so no group is touched.
+internal fn Ledger.hand_over(edit self, leaver: u32, successor: u32, now: Moment) fails Refused {
+  proved require leaver != successor
+
+  taker = @charged(:user(successor), @account(:user(leaver)).usage(), now)
+  @store(:user(successor), taker)
+  @store(:user(leaver), Account.blank(@defaults.users))
+}
+
 // An owner whose account disagrees with a fresh count.
 pub data Mismatch { owner: Owner, recorded: Usage, counted: Usage }
 
