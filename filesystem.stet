@@ -5,6 +5,7 @@
 pub module
 
 import clock { random_id }
+import ./filesystem/handover_log { HandoverLog }
 import ./quota {
   Account, Defaults, Grace, Ledger, Limits, Mismatch, NotCharged, Owner, OwnerKind, Owners, Refused,
   Tally, Usage,
@@ -46,10 +47,7 @@ pub type FileSystem {
   files: Map<FileId, File>,
   next_id: Int,
   pub readonly ledger: Ledger,
-  // No books that it has held were of a later generation than this.
-  newest_generation: u64,
-  // For each number that was handed over here, the newest generation before its last handover.
-  leavers: Map<u32, u64>,
+  handovers: HandoverLog,
   block_count: ProofOnly<u32>,
 }
   // Each owner is charged for exactly their files, and for the blocks that are recorded for those.
@@ -64,15 +62,11 @@ pub type FileSystem {
   claim @device.free_count + @files.values().sum(file => file.blocks) == @block_count
   claim every id, _ in @files { Int(id) < @next_id }
   claim every pub method { @next_id >= old @next_id }
-  // It knows the books that it holds, and never forgets any books or any handover.
-  claim @ledger.generation <= @newest_generation
-  claim every _, last_before in @leavers { last_before <= @newest_generation }
-  claim every pub method { @newest_generation >= old @newest_generation }
-  claim every pub method except [hand_over] { identical(@leavers, old @leavers) }
-  // The books that it holds are from after all of its handovers, unless it's run out of
-  // generations.
-  claim every _, last_before in @leavers {
-    last_before < @ledger.generation or last_before == u64.max_value()
+  // Its books reflect all of its handovers, and it never forgets any books or any handover.
+  claim @handovers.is_up_to_date(@ledger)
+  claim every pub method { @handovers.highest_count >= old @handovers.highest_count }
+  claim every pub method except [hand_over] {
+    identical(@handovers.leavers, old @handovers.leavers)
   }
 
 // Makes an empty file system. This is the only call that draws a random number.
@@ -84,15 +78,14 @@ pub fn FileSystem.new(
   claim result.ledger.grace == grace and result.free_blocks() == block_count
   claim result.ledger.defaults == Defaults {}
   claim every owner: Owner { result.ledger.account(owner).is_blank() }
-  claim result.leavers.is_empty() and result.newest_generation == 0
+  claim result.handovers.leavers.is_empty() and result.handovers.highest_count == 0
 
   FileSystem {
     device: Disk(block_count, block_size),
     files: Map(),
     next_id: 1 + random_id(first_id_choices),
     ledger: Ledger(grace),
-    newest_generation: 0,
-    leavers: Map(),
+    handovers: HandoverLog(),
     block_count: proof_only(block_count),
   }
 }
@@ -288,9 +281,8 @@ pub fn FileSystem.hand_over(edit self, leaver: u32, successor: u32, now: Moment)
   }
 
   // It outlasts all books that were held here before it, and so does each earlier handover.
-  claim if succeeds and leaver != successor { @leavers.get(leaver) == old @newest_generation }
-  claim every other: u32 {
-    other == leaver or @leavers.get(other) == (old @leavers).get(other)
+  claim if succeeds and leaver != successor {
+    @handovers.has_only_new_leaver(old @handovers, leaver)
   }
 
   // Nobody else's account changes, and the successor is held to their limits.
@@ -310,12 +302,7 @@ pub fn FileSystem.hand_over(edit self, leaver: u32, successor: u32, now: Moment)
 
   // This is the only step that can be refused, so it comes first.
   @ledger.hand_over(leaver, successor, now)
-
-  // Only forged books can use up the generations. All books then count as earlier than this
-  // handover, where wrapping around would make the leaver's count as later.
-  @leavers[leaver] = @newest_generation
-  @newest_generation = @newest_generation.saturating_add(1)
-  @ledger.generation = @newest_generation
+  @handovers.record(leaver, edit @ledger)
 
   ids = ids_of(@files, leaver)
   reassign(edit @files, leaver, successor)
@@ -370,9 +357,9 @@ pub fn FileSystem.audit(self) -> List<Mismatch> {
 // mark and deadlines that it has now, since the saved ones are the leaver's.
 pub fn FileSystem.restore(edit self, take ledger: Ledger, now: Moment) -> List<Mismatch> {
   claim @ledger.grace == ledger.grace and @ledger.defaults == ledger.defaults
-  claim @newest_generation == max(old @newest_generation, ledger.generation)
+  claim @handovers.highest_count == max(old @handovers.highest_count, ledger.handover_count)
   claim every owner: Owner {
-    if (old self).is_handed_over_since(owner, ledger) {
+    if (old @handovers).is_handed_over_since(owner, ledger) {
       @ledger.account(owner).keeps_its_own((old @ledger).account(owner), ledger.grace, now)
     } else {
       @ledger.account(owner).is_bound_like(ledger.account(owner))
@@ -380,36 +367,10 @@ pub fn FileSystem.restore(edit self, take ledger: Ledger, now: Moment) -> List<M
     }
   }
 
-  spec books = ledger
   count = @recount()
-  generation = ledger.generation
   live = replace(edit @ledger, ledger)
   corrections = @ledger.repair(count, now)
-  @newest_generation = max(@newest_generation, generation)
-  spec repaired = @ledger
-  for leaver, last_before in @leavers {
-    invariant @ledger.grace == repaired.grace and @ledger.defaults == repaired.defaults
-    invariant generation <= @ledger.generation <= @newest_generation
-    invariant every user, last in @leavers {
-      _rest.has(user) or last < @ledger.generation or last == u64.max_value()
-    }
-
-    invariant every owner: Owner {
-      if (old self).is_handed_over_since(owner, books)
-          and owner is :user(user)
-          and not _rest.has(user) {
-        @ledger.account(owner).keeps_its_own(live.account(owner), repaired.grace, now)
-      } else {
-        @ledger.account(owner) == repaired.account(owner)
-      }
-    }
-
-    if generation <= last_before {
-      @ledger.carry_over(:user(leaver), live, now)
-      @ledger.generation = @newest_generation  // The books no longer lack that handover.
-    }
-  }
-
+  @handovers.catch_up(edit @ledger, live, now)
   corrections
 }
 
@@ -468,13 +429,6 @@ spec fn FileSystem.allows_change(self, id: FileId, to: Owners, now: Moment) -> B
       or @ledger.account(:user(to.user)).allows(amount, @ledger.grace, now))
     and (to.group == file.owners.group
       or @ledger.account(:group(to.group)).allows(amount, @ledger.grace, now))
-}
-
-// Whether an owner's number was handed over here after the time of some books.
-spec fn FileSystem.is_handed_over_since(self, owner: Owner, books: Ledger) -> Bool {
-  owner is :user(user)
-    and @leavers.get(user) is some(last_before)
-    and books.generation <= last_before
 }
 
 spec fn FileSystem.changes_only(self, id: FileId, before: FileSystem) -> Bool {

@@ -37,8 +37,8 @@ pub type Ledger {
   groups: Tree<Account>,
   pub readonly grace: Grace,
   pub readonly defaults: Defaults = Defaults {},
-  // A file system advances this at each handover, to tell earlier books from later ones.
-  internal generation: u64 = 0,
+  // A file system's HandoverLog advances this, to tell earlier books from later ones.
+  internal handover_count: u64 = 0,
 }
   claim @users.is_valid() and @groups.is_valid()
   claim has_no_blanks(@users) and has_no_blanks(@groups)
@@ -365,7 +365,7 @@ pub fn Ledger.repair(edit self, count: Tally, now: Moment) -> List<Mismatch> {
 
 // Returns the books in their on-disk form. Equal books give equal bytes, however they came about.
 pub fn Ledger.save(self) -> List<u8> {
-  image.write(@grace, @defaults, @generation, @users.sorted(), @groups.sorted())
+  image.write(@grace, @defaults, @handover_count, @users.sorted(), @groups.sorted())
 }
 
 // Reads what `save` returned. It accepts nothing else.
@@ -378,7 +378,7 @@ pub fn Ledger.load(bytes: [u8]) -> Ledger fails Damaged {
     groups: Tree.new(),
     grace: saved.grace,
     defaults: saved.defaults,
-    generation: saved.generation,
+    handover_count: saved.generation,
   }
 
   image.each_record(saved, (owner, stored) => ledger.store(owner, stored))
