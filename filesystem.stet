@@ -1,8 +1,11 @@
 // A small simulated file system that charges every block and file to a user and a group.
 //
-// Files have ids and no names, and may have holes. A call that fails changes nothing.
+// Files have ids and no names, and may have holes. A call that fails changes nothing. This file has
+// the calls on one file and those that set policy, and its parts have the rest.
 
 pub module
+
+part filesystem/handover, filesystem/recount, filesystem/specs, filesystem/lemmas
 
 import clock { random_id }
 import ./filesystem/handover_log { HandoverLog }
@@ -263,138 +266,6 @@ pub fn FileSystem.change_owners(edit self, id: FileId, owners: Owners, now: Mome
   file.owners = owners
 }
 
-// Gives all of a leaver's files to another user, or none of them if that user lacks room, and takes
-// off the leaver's limits and mark. Returns the files' ids, in the order in which they were
-// created. It takes time in proportion to the number of files on the disk.
-pub fn FileSystem.hand_over(edit self, leaver: u32, successor: u32, now: Moment) -> List<FileId>
-    fails Refused {
-  spec amount = (old @ledger).account(:user(leaver)).usage()
-  spec taker = (old @ledger).account(:user(successor))
-  claim succeeds == (leaver == successor or taker.allows(amount, old @ledger.grace, now))
-  claim if fails or leaver == successor { identical(self, old self) }
-  claim if succeeds and leaver == successor { result.is_empty() }
-  claim if succeeds and leaver != successor {
-    @is_new_user(leaver)
-      and @ledger.account(:user(successor)).has_gained(taker, amount, @ledger.grace, now)
-      and lists_files_of(old @files, leaver, result)
-      and are_passed_on(@files, old @files, leaver, successor)
-  }
-
-  // It outlasts all books that were held here before it, and so does each earlier handover.
-  claim if succeeds and leaver != successor {
-    @handovers.has_only_new_leaver(old @handovers, leaver)
-  }
-
-  // Nobody else's account changes, and the successor is held to their limits.
-  claim @ledger.grace == old @ledger.grace and @ledger.defaults == old @ledger.defaults
-  claim every owner: Owner {
-    owner == :user(leaver)
-      or owner == :user(successor)
-      or @ledger.account(owner) == (old @ledger).account(owner)
-  }
-
-  claim @ledger.account(:user(successor)).blocks.is_fair_after(taker.blocks, now)
-    and @ledger.account(:user(successor)).files.is_fair_after(taker.files, now)
-  claim identical(@device, old @device) and differ_only_in_user(@files, old @files, leaver)
-  claim books_are_wrong never called
-
-  if leaver == successor { return [] }
-
-  // This is the only step that can be refused, so it comes first.
-  @ledger.hand_over(leaver, successor, now)
-  @handovers.record(leaver, edit @ledger)
-
-  ids = ids_of(@files, leaver)
-  reassign(edit @files, leaver, successor)
-  ids
-}
-
-// Returns the ids of a user's files, in the order in which they were created.
-fn ids_of(files: Map<FileId, File>, user: u32) -> List<FileId> {
-  claim lists_files_of(files, user, result)
-
-  var ids = files.filter_map((id, file) => if file.owners.user == user { id } else { none })
-  ids.sort_by_int(id => Int(id))  // Ids count up, but a removal reorders the map.
-  ids
-}
-
-// Makes the leaver's files the successor's. It's up to the caller to move their charge.
-fn reassign(edit files: Map<FileId, File>, leaver: u32, successor: u32) {
-  proved require leaver != successor
-  claim differ_only_in_user(files, old files, leaver)
-  claim are_passed_on(files, old files, leaver, successor)
-  claim every _, file in files { file.owners.user != leaver }
-
-  // The leaver's whole count goes to the successor, and nobody else's changes.
-  claim every owner: Owner {
-    owner == :user(leaver)
-      or owner == :user(successor)
-      or (blocks_of(files, owner) == blocks_of(old files, owner)
-        and files_of(files, owner) == files_of(old files, owner))
-  }
-
-  claim blocks_of(files, :user(leaver)) == 0 and files_of(files, :user(leaver)) == 0
-  claim blocks_of(files, :user(successor))
-    == blocks_of(old files, :user(successor)) + blocks_of(old files, :user(leaver))
-  claim files_of(files, :user(successor))
-    == files_of(old files, :user(successor)) + files_of(old files, :user(leaver))
-
-  for _, edit file in files {
-    if file.owners.user == leaver { file.owners.user = successor }
-  }
-}
-
-// Recounts every file from the pointers on the disk, and returns where the books disagree.
-pub fn FileSystem.audit(self) -> List<Mismatch> {
-  claim result.is_empty()
-
-  @ledger.audit(@recount())
-}
-
-// Switches to other books, such as saved ones, with their limits, defaults, marks, deadlines and
-// grace periods. Their usage may be out of date, so it's corrected by a recount, and the
-// corrections are returned. A number that was handed over since those books keeps the own limits,
-// mark and deadlines that it has now, since the saved ones are the leaver's.
-pub fn FileSystem.restore(edit self, take ledger: Ledger, now: Moment) -> List<Mismatch> {
-  claim @ledger.grace == ledger.grace and @ledger.defaults == ledger.defaults
-  claim @handovers.highest_count == max(old @handovers.highest_count, ledger.handover_count)
-  claim every owner: Owner {
-    if (old @handovers).is_handed_over_since(owner, ledger) {
-      @ledger.account(owner).keeps_its_own((old @ledger).account(owner), ledger.grace, now)
-    } else {
-      @ledger.account(owner).is_bound_like(ledger.account(owner))
-        and @ledger.account(owner).keeps_time(ledger.account(owner), ledger.grace, now)
-    }
-  }
-
-  count = @recount()
-  live = replace(edit @ledger, ledger)
-  corrections = @ledger.repair(count, now)
-  @handovers.catch_up(edit @ledger, live, now)
-  corrections
-}
-
-// This ignores File.blocks, which is one of the running totals that it's meant to check.
-fn FileSystem.recount(self) -> Tally {
-  claim every owner: Owner { result.usage(owner) == @ledger.account(owner).usage() }
-
-  var count = Tally()
-  for _, file in @files {
-    invariant every owner: Owner {
-      count.usage(owner).blocks + _rest.entry_list().sum(entry => entry.value.blocks_for(owner))
-          == blocks_of(@files, owner)
-        and count.usage(owner).files + _rest.entry_list().sum(entry => entry.value.files_for(owner))
-          == files_of(@files, owner)
-    }
-
-    count.add(file.owners, Usage { blocks: file.map.count(@device), files: 1 }) catch _ {
-      panic("a disk has fewer than 2^32 blocks, and its files fit in memory")
-    }
-  }
-
-  count
-}
-
 fn File.charge(self) -> Usage { Usage { blocks: @blocks, files: 1 } }
 
 fn release(edit ledger: Ledger, owners: Owners, amount: Usage) {
@@ -410,149 +281,3 @@ fn release(edit ledger: Ledger, owners: Owners, amount: Usage) {
 }
 
 fn books_are_wrong() -> never { panic("a file's owners weren't charged for it") }
-
-// A write needs room, on the disk and in both quotas, for just the blocks that it lacks.
-spec fn FileSystem.allows_write(self, id: FileId, offset: Size, size: Size, now: Moment) -> Bool {
-  file = @files.get(id) else return false
-  if size == 0 { return true }
-  if offset + size > @max_file_size() { return false }
-  needed = file.map.on(@device)
-    .lacks(offset / @device.block_size, (offset + size).ceil_div(@device.block_size))
-  0 <= needed <= @device.free_count and @ledger.allows(file.owners, Usage { blocks: needed }, now)
-}
-
-// Each new owner needs room for the whole file.
-spec fn FileSystem.allows_change(self, id: FileId, to: Owners, now: Moment) -> Bool {
-  file = @files.get(id) else return false
-  amount = Usage { blocks: file.blocks, files: 1 }
-  (to.user == file.owners.user
-      or @ledger.account(:user(to.user)).allows(amount, @ledger.grace, now))
-    and (to.group == file.owners.group
-      or @ledger.account(:group(to.group)).allows(amount, @ledger.grace, now))
-}
-
-spec fn FileSystem.changes_only(self, id: FileId, before: FileSystem) -> Bool {
-  every other: FileId {
-    other == id or identical(@files.get(other), before.files.get(other))
-  }
-}
-
-// Whether a user has no files, and the account of one whom the books have never seen.
-spec fn FileSystem.is_new_user(self, user: u32) -> Bool {
-  @ledger.account(:user(user)) == Account.blank(@ledger.defaults.users)
-    and every _, file in @files { file.owners.user != user }
-}
-
-// Whether these are just the ids of a user's files, from the oldest to the newest.
-spec fn lists_files_of(files: Map<FileId, File>, user: u32, ids: [FileId]) -> Bool {
-  is_in_order = every j in 0..ids.size {
-    every i in 0..j { Int(ids[i]) < Int(ids[j]) }
-  }
-
-  is_in_order and every id: FileId {
-    ids.has(id) == (files.get(id) is some(file) and file.owners.user == user)
-  }
-}
-
-// Whether each file that was one user's is now another's.
-spec fn are_passed_on(
-  files: Map<FileId, File>,
-  before: Map<FileId, File>,
-  from: u32,
-  to: u32,
-) -> Bool {
-  every id, was in before {
-    was.owners.user != from or (files.get(id) is some(file) and file.owners.user == to)
-  }
-}
-
-// Whether these are the same files as before, except for who owns those that were one user's.
-spec fn differ_only_in_user(
-  files: Map<FileId, File>,
-  before: Map<FileId, File>,
-  user: u32,
-) -> Bool {
-  (every id: FileId { files.has(id) == before.has(id) }) and every id, file in files {
-    before.get(id) is some(was)
-      and file == File { ..was, owners: Owners { ..was.owners, user: file.owners.user } }
-      and (was.owners.user == user or file == was)
-  }
-}
-
-spec fn File.blocks_for(self, owner: Owner) -> Int {
-  if @owners.has(owner) { @blocks } else { 0 }
-}
-
-spec fn File.files_for(self, owner: Owner) -> Int {
-  if @owners.has(owner) { 1 } else { 0 }
-}
-
-spec fn blocks_of(files: Map<FileId, File>, owner: Owner) -> Int {
-  files.entry_list().sum(entry => entry.value.blocks_for(owner))
-}
-
-spec fn files_of(files: Map<FileId, File>, owner: Owner) -> Int {
-  files.entry_list().sum(entry => entry.value.files_for(owner))
-}
-
-spec fn File.is_counted_on(self, device: Disk) -> Bool {
-  @map.on(device).is_sound() and @blocks == @map.on(device).held()
-}
-
-spec fn are_apart(files: Map<FileId, File>, device: Disk) -> Bool {
-  opaque
-
-  every a, first in files {
-    every b, second in files {
-      a == b or first.map.on(device).is_apart_from(second.map.on(device))
-    }
-  }
-}
-
-// After a change to one file's map, the other files have the blocks that they had.
-proof fn others_stay(
-  files: Map<FileId, File>,
-  device: Disk,
-  before: Map<FileId, File>,
-  earlier: Disk,
-  id: FileId,
-  map: BlockMap,
-) {
-  require are_apart(before, earlier) and every _, file in before { file.is_counted_on(earlier) }
-  require before.has(id) and map.on(device).follows(before[id].map.on(earlier))
-  require every other, file in files {
-    if other == id { file.map == map } else { before.get(other) == file }
-  }
-
-  claim are_apart(files, device)
-  claim every other, file in files { other == id or file.is_counted_on(device) }
-
-  prove every other, file in files {
-    other == id
-      or (file.is_counted_on(device)
-        and map.on(device).is_apart_from(file.map.on(device))
-        and every spot: Spot {
-          file.map.on(device).at(spot) == file.map.on(earlier).at(spot)
-        })
-  } by {
-    if other != id { file.map.on(device).counts_as(file.map.on(earlier)) }
-  }
-
-  prove every a, first in files {
-    every b, second in files {
-      a == b or first.map.on(device).is_apart_from(second.map.on(device))
-    }
-  } by {
-    if a != id and b != id and a != b {
-      prove first.map.on(earlier).is_apart_from(second.map.on(earlier))
-    }
-  }
-}
-
-// A file's owners are charged for at least that file.
-proof fn FileSystem.owners_are_charged(self, id: FileId) {
-  claim if @files.get(id) is some(file) {
-    @ledger.account(:user(file.owners.user)).covers(file.charge())
-      and @ledger.account(:group(file.owners.group)).covers(file.charge())
-  }
-}
