@@ -39,34 +39,29 @@ pub fn HandoverLog.catch_up(edit self, edit books: Ledger, live: Ledger, now: Mo
     }
   }
 
-  missed = @leavers_since(books)
-  for done, leaver in missed {
+  saved_count = books.handover_count
+  var were_behind = false
+  for leaver, count_before in @leavers {
     invariant books.grace == old books.grace and books.defaults == old books.defaults
-    invariant books.handover_count == old books.handover_count
+    invariant books.handover_count == saved_count
+    invariant were_behind
+      or every user, before in @leavers { _rest.has(user) or before < saved_count }
     invariant every owner: Owner {
-      if owner is :user(user) and missed[..done].has(user) {
+      if @is_handed_over_since(owner, old books) and owner is :user(user) and not _rest.has(user) {
         books.account(owner).keeps_its_own(live.account(owner), books.grace, now)
       } else {
         books.account(owner) == (old books).account(owner)
       }
     }
 
-    books.carry_over(:user(leaver), live, now)
+    if saved_count <= count_before {
+      books.carry_over(:user(leaver), live, now)
+      were_behind = true
+    }
   }
 
-  @highest_count = max(@highest_count, books.handover_count)
-  if not missed.is_empty() { books.handover_count = @highest_count }
-}
-
-// Returns the numbers that were handed over after the time of some books.
-fn HandoverLog.leavers_since(self, books: Ledger) -> List<u32> {
-  claim every user: u32 {
-    result.has(user) == @is_handed_over_since(:user(user), books)
-  }
-
-  @leavers.filter_map((leaver, count_before) => {
-    if books.handover_count <= count_before { leaver } else { none }
-  })
+  @highest_count = max(@highest_count, saved_count)
+  if were_behind { books.handover_count = @highest_count }
 }
 
 // Whether an owner's number was handed over after the time of some books.
