@@ -1,17 +1,28 @@
 # quota
-Disk quotas with grace, as a Stet package. Every block and file is charged to both a user and a
-group. A soft limit may be passed for a grace period, and a hard limit refuses growth at once.
-Default limits bind everyone who has none of their own. The totals are kept in a radix tree indexed
-by the hexadecimal digits of each id.
+This Stet package stops one user from filling a disk that others share. It charges every block and
+file to both a user and a group, who are called its owners. An owner may pass a soft limit for a grace
+period, but a hard limit refuses growth at once. Default limits bind everyone who has none of their
+own, unless they're marked exempt.
 
-- `quota` is the ledger, which any file system can use.
+The package has two modules.
+- `quota` has the `Ledger`, which any file system can use. A ledger holds the books, which are each
+  owner's usage, limits and deadlines. It keeps them in a radix tree indexed by the hexadecimal digits
+  of each id.
 - `quota/filesystem` is a small simulated file system that uses it. Its disk and its files live in
   memory. Files can have holes, and they have direct blocks and three levels of pointer blocks, as in
   ext2.
 
-Add it to a program with `stet add PATH_TO_THIS_FOLDER local/quota`. To make a `FileSystem`, also
-put `may use Random` below the package's entry in your package.stet. The ledger by itself needs no
-grant.
+## Getting started
+In an empty folder, make a program and add the package to it. Put the path of this README's folder in
+place of `PATH_TO_QUOTA`.
+
+```sh
+stet new . tool empty
+stet add PATH_TO_QUOTA local/quota
+echo '  may use Random' >> package.stet
+```
+The last command puts a grant below the package's entry, which is at the end of package.stet. You need
+it to make a `FileSystem`, and the ledger by itself needs none. Now replace src/main.stet with this:
 
 ```stet
 import local/quota { Limit, Limits, Owners }
@@ -26,14 +37,21 @@ fn main() {
 
   file = fs.create(Owners { user: 1000, group: 100 }, now)
   fs.write(file, 0, List.filled(13 * 1024, u8('x')), now)
-  Console.print("{fs.ledger.account(:user(1000)).blocks.used}")  // 14, with the pointer block
+  Console.print("{fs.ledger.account(:user(1000)).blocks.used}")  // One is a pointer block.
 
   fs.write(file, 13 * 1024, "more", now + 8 * 24h) catch refusal {
-    Console.print("{refusal}")  // user 1000 has run out of grace for blocks
+    Console.print("{refusal}")
   }
 }
 ```
-demo/main.stet tells a longer story. Run it with `stet run demo/main.stet`.
+Run it with `stet run src/main.stet`. User 1000 passes the default's soft limit, and is refused more
+eight days later, so it prints:
+
+```text
+14
+user 1000 has run out of grace for blocks
+```
+demo/main.stet tells a longer story. Run it from this package's folder, with `stet run demo/main.stet`.
 
 ## The calls
 A call that fails changes nothing. The package reads no clock and no files: pass it the time, and
@@ -57,12 +75,55 @@ number, and nothing else does.
 |-|-|
 | `create`, `write`, `read`, `truncate`, `remove`, `stat` | Work on files, which have ids and no names. |
 | `change_owners(id, owners, now)` | Gives a file away, with its whole charge. That's growth for each new owner, so it can be refused or start a clock. An owner who stays the same isn't checked. |
-| `hand_over(leaver, successor, now)` | Gives all of one user's files to another, and returns their ids in order of creation. The leaver's own limits and mark go, so their number is free for a new user. If the successor has no room for all of the files, it's refused whole, and the leaver keeps their files, limits and mark. Save the books afterward, as below. |
+| `hand_over(leaver, successor, now)` | Gives all of one user's files to another. See [Handovers](#handovers). |
 | `set_limits`, `set_default`, `set_exempt`, `set_grace`, `ledger` | Set the policy, and read the books. |
 | `audit()` | Recounts from the pointers on the disk, and lists any disagreements. |
-| `restore(ledger, now)` | Switches to saved books, with their limits, defaults, marks, deadlines and grace periods, and corrects their usage by a recount. It doesn't undo a handover. |
+| `restore(ledger, now)` | Switches to saved books. See [Restores](#restores). |
 
 NOTES.md has the finer rules.
+
+### Handovers
+When a user leaves, `hand_over` gives all of their files to a successor, and frees their number.
+- A handover to another user succeeds exactly when they have room for the leaver's whole charge. The
+  leaver's limits don't matter, and nor do any group's.
+- Each of the leaver's files becomes the successor's, and the call returns just their ids, oldest
+  first. The leaver then has no files, and their account is like a new user's, with no limits of its
+  own and no mark.
+- The successor gains exactly the leaver's usage, and keeps their own limits, mark and any running
+  deadline. They don't grow past a hard limit or after their deadline.
+- It changes no other account, default or grace period. It changes no byte on the disk, no file's id,
+  group, size or pointers, and no file that wasn't the leaver's.
+- One that's refused, or that names the same user twice, changes nothing, and has no effect on a later
+  restore.
+
+### Restores
+`restore` switches a file system to the ledger that you pass, with its limits, defaults, marks and
+grace periods. It corrects that ledger's usage by a recount, and returns the corrections. Anyone who
+has a deadline there gets it back if they're still over its soft limit, and anyone else who's over
+gets one of its grace periods from the restore.
+
+The exception is that a restore doesn't undo a handover.
+- With books from before the handover, the leaver's number keeps the own limits and mark that it has
+  when the restore begins. If it follows the default, it's held to the restored one. If it's then over
+  a soft limit, it keeps its running deadline, or else gets one of the restored grace periods.
+- Books that the file system held after the number's last handover are restored in full, unless forged
+  books have used up the count of handovers that tells earlier books from later ones.
+
+That's promised only on the file system where the handover was done, and earlier books have to be ones
+that it saved, or was restored from, before the handover. **Save the books after each handover,**
+since a restart forgets it. On a new file system, earlier books bring back the leaver's limits and
+mark, and can bring back their deadline.
+
+### Restarting
+Only the books are saved, so **put the files back first, and restore the books last.**
+1. Make a new `FileSystem`, and set no limits or defaults on it.
+2. Create and write every file again, with its owners. Each gets a new id.
+3. Call `fs.restore(Ledger.load(saved), now)`, and only then let users in. It returns no corrections if
+   the files agree with the books.
+
+The other order loses every running deadline. A restore on an empty disk finds nobody over a soft
+limit, so it clears them all, and putting the files back then gives a whole new grace period, even to
+someone whose grace had run out. It also refuses files whose owner was already over a hard limit.
 
 ### Looking up accounts on disk
 Open the books once, and keep the image for all of your lookups. Opening checks the checksum of the
@@ -92,17 +153,6 @@ The package doesn't ask who's calling, so your program has to keep these for adm
   file can make themselves exempt and recompute the checksum, and it then loads and restores with no
   warning.
 
-### Restarting
-Only the books are saved, so **put the files back first, and restore the books last.**
-1. Make a new `FileSystem`, and set no limits or defaults on it.
-2. Create and write every file again, with its owners. Each gets a new id.
-3. Call `fs.restore(Ledger.load(saved), now)`, and only then let users in. It returns no corrections if
-   the files agree with the books.
-
-The other order loses every running deadline. A restore on an empty disk finds nobody over a soft
-limit, so it clears them all, and putting the files back then gives a whole new grace period, even to
-someone whose grace had run out. It also refuses files whose owner was already over a hard limit.
-
 ### A wrong clock
 The time that you pass is trusted, whether it's behind or ahead, so don't let users choose it. A clock
 that's set back reopens grace that had run out. A deadline that a wrong clock set is too early or too
@@ -129,22 +179,10 @@ none, and the rest fail with "there's no such file". Each file system counts its
 random starting points, so a foreign id has less than one chance in 10^12 of reaching any of a million
 files. Ids differ from run to run, and aren't secrets.
 
-A copy of a file system, such as `var b = a` makes, isn't separately made. An id from before the copy
-works on both, and reaches each one's own version of the file. The two then give out the same ids, so
-**one's later id can reach a different file on the other.** Use those only where they came from. Each
-remembers the handovers from before the copy, and after that only its own.
-
-### Handovers and restores
-A handover outlasts a restore on the file system where it was done. With books from before the
-handover, the leaver's number keeps the own limits and mark that it has when the restore begins. It
-keeps any running deadline too, if it's still over the soft limit then in force. It's held to the
-saved default if it follows the default, and if that newly puts it over a soft limit, it gets one of
-the saved grace periods from the restore. Everything else is restored, and books from after the
-handover are restored in full.
-
-That's promised only for books that this file system saved, or was restored from, before the handover.
-**Save the books after each handover,** since a restart forgets it. On a new file system, earlier books
-bring back the leaver's limits and mark, and can bring back their deadline.
+To copy a file system, write `var b = copy a`. A copy isn't separately made, so an id from before the
+copy works on both, and reaches each one's own version of the file. The two then give out the same
+ids, so **one's later id can reach a different file on the other.** Use those only where they came
+from. Each remembers the handovers from before the copy, and after that only its own.
 
 ## Speed
 A lookup passes at most eight branches, however many owners there are. With a million users the work
@@ -159,10 +197,23 @@ visits them all.
 | 1,000 | 25 ns | 40 ns | 70 ns | 21 bytes |
 | 1,000,000 | 240 ns | 440 ns | 550 ns | 21 bytes |
 
-## What's proved
-The proofs cover the books in memory, and which blocks each file holds. Saving and loading the books
-is only tested, and so are a file's bytes. A proof doesn't rule out a panic unless it says so below.
+## What's proved, and what's only tested
+These are proved for every input:
+- On a `FileSystem`, what each owner is charged always equals a fresh count, pointer blocks included.
+- No create, write or gift of files makes anyone grow past a hard limit or after their grace has run
+  out. The limits refuse nothing that the owners have room for, and never stop a delete.
+- A default binds just as an owner's own limits would.
+- Giving files away moves their whole charge or none of it, and a refusal changes nothing.
+- A check looks up at most two accounts, however many owners there are.
 
+The proofs cover the books in memory, and which blocks each file holds. Saving and loading the books
+is only tested. So are a file's bytes, most failures' reasons, the time that calls take, and that an id
+doesn't reach another file system's file. A proof doesn't rule out a panic unless it says so below.
+
+To run the proofs and the tests, use `stet prove` and `stet test --scripts` in this folder. The rest of
+this page gives the details.
+
+### The proofs in full
 **Usage equals a fresh count**
 
 These hold after every call on a `FileSystem`.
@@ -191,11 +242,8 @@ default's. Blocks and files each have their own limits and deadline, which stop 
   away, whichever call starts it.
 - No limit stops a truncate or a remove, and the books always cover what they release. Neither one
   adds to anyone's usage, changes a limit, or starts or moves a deadline.
-- A `FileSystem` has just the limits, defaults, exempt marks and grace periods that you set. Work on
-  files doesn't change them, except that a handover takes off the leaver's limits and mark.
-- `restore` replaces all of those with the ones in the ledger that you pass. Anyone who has a
-  deadline in that ledger gets it back, if they're still over its soft limit. The exception is a user
-  number that was handed over since, as below.
+- A `FileSystem` has just the limits, defaults, exempt marks and grace periods that you set. Only a
+  handover or a restore changes them in any other way.
 
 **Defaults and exempt marks**
 - An owner follows the default for blocks if they have no limit of their own on blocks and aren't
@@ -221,40 +269,30 @@ default's. Blocks and files each have their own limits and deadline, which stop 
   After `repair`, all usage equals the tally, and the limits, defaults and marks are as they were.
 - `accounts` lists each owner who has usage, limits of their own or the mark, once, and nobody else.
 
-**Handovers**
-- A handover to another user succeeds exactly when that user has room for the leaver's whole charge.
-  One that fails, or that names the same user twice, changes nothing.
-- Otherwise each of the leaver's files becomes the successor's, and the call returns just their ids,
-  oldest first. The leaver then has no files, and their account is like a new user's.
-- The successor gains exactly the leaver's usage, and keeps their own limits, mark and any running
-  deadline. They don't grow past a hard limit or after their deadline. No other account changes, and
-  nor does a default or a grace period.
-- Restoring a ledger that the file system held or was restored from before a handover leaves that
-  user number with the own limits and mark that it had when the restore began. A deadline is then the
-  one that was running for it, or else a whole grace period away. A ledger that the file system held
-  after the number's last handover is restored in full, unless forged books have used up the count of
-  handovers. That saving and loading keep that count is only tested.
-- A handover changes no byte on the disk, no file's id, group, size or pointers, and no file that
-  wasn't the leaver's.
+**Handovers and restores**
+
+The rules under [Handovers](#handovers) and [Restores](#restores) are proved for ledgers in memory,
+with three exceptions that are only tested: the corrections that `restore` returns, that saving and
+loading keep the count of handovers, and what a restart brings back.
 
 **Work**
 - A check looks up at most two accounts, and follows at most sixteen links of the tree. It ends,
   never panics and doesn't allocate. That it does no other slow work is only tested.
 - No bytes can make `Image.open` or `Image.account` panic, and a lookup reads at most nine nodes.
 
-The terms that these claims use are at the ends of quota.stet, filesystem.stet,
-books/account.stet and books/meter.stet, and in books/tree_shape.stet, storage/spots.stet and
-storage/paths.stet.
+The definitions that these claims use are in filesystem/specs.stet, books/tree_shape.stet,
+storage/spots.stet and storage/paths.stet, and at the ends of quota.stet, books/account.stet,
+books/meter.stet, filesystem/handover.stet and filesystem/handover_log.stet.
 
-## What's tested, or checked as it runs
+### What's tested, or checked as it runs
 - A file's bytes and size are only tested. So are ext2's layout, the value of `max_file_size()`, and
   that a truncate frees just the blocks past the new end, with any pointer block that's left empty.
   The proofs only say that what it frees is released. tests/model.tests runs random histories beside a
   model that keeps no totals, and compares usage, limits, deadlines, refusals and contents after each
   step, with and without defaults and marks. Its histories restore old books, and restart from them.
   tests/sparse.tests compares a file's bytes and blocks at every block size.
-- The reason that a failure gives is only tested, except for `charge` and `check`. So are the order of
-  `accounts`, and the corrections that `restore` returns.
+- The reason that a failure gives is only tested, except for `charge` and `check`. So is the order of
+  `accounts`.
 - That an id doesn't reach another file system's file is only tested, since it rests on chance.
   tests/ids.tests tries every id on several file systems, as their files come and go.
 - test/constant_work.stet checks that calls take about as long with 100,000 owners and files as with
@@ -264,5 +302,6 @@ storage/paths.stet.
 - That saved books read back with their defaults and marks, that books in the older forms still load,
   that a lookup on disk finds the same account, and that a flipped bit or a cut is refused, is only
   tested. `Ledger.load` checks on every call that what it read would be saved as the very same bytes.
-  That no bytes make it panic is only tested.
+  That no bytes make it panic is only tested. These tests are in tests/reading_back.tests,
+  tests/saved_forms.tests, tests/lookups.tests and tests/damage.tests.
 - That the disk has a free block is checked at each allocation.
