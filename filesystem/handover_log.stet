@@ -42,8 +42,6 @@ pub fn HandoverLog.catch_up(edit self, edit books: Ledger, live: Ledger, now: Mo
   saved_count = books.handover_count
   var were_behind = false
   for leaver, count_before in @leavers {
-    invariant books.grace == old books.grace and books.defaults == old books.defaults
-    invariant books.handover_count == saved_count
     invariant were_behind
       or every user, before in @leavers { _rest.has(user) or before < saved_count }
     invariant every owner: Owner {
